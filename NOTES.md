@@ -1,0 +1,22 @@
+# Notes
+
+## Open questions about the spec
+- **How is a sheet written down?** The spec gives no file format, so this program has its own, in
+  plain text. README.md describes it.
+- **Does speech keep its frame numbers?** It can't, once the frames before it have changed in
+  number. "In step" is taken to mean that each sound keeps its length and its drawings. Pauses are
+  retimed like any other hold, so the recording has to be cut at the pauses to match.
+- **May layers be retimed apart?** Taken as no. Whole frames are repeated or dropped, so a hand
+  never slips off the cup that's drawn on another layer.
+- **May a cycle be shortened by leaving out a turn?** Taken as no. Each time that a drawing comes
+  round counts as a drawing that has to keep a frame.
+
+## Rules that must always hold
+1. A retimed passage has exactly the number of frames that I asked for, or I'm refused and nothing
+   is written.
+2. Every drawing keeps at least one frame, and its place in the order of its layer.
+3. A frame with speech is never stretched or dropped, and still shows the same drawings.
+4. The frames before and after the passage show what they showed before.
+5. I'm refused only when no way of repeating or dropping frames would keep these rules.
+6. A sheet means what I wrote: a mistake in it is reported with its line, and is never guessed at.
+7. The revised sheet reads back as exactly the retimed frames, with all of my notes.
