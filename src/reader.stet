@@ -1,0 +1,126 @@
+// Reads a sheet's text, and expands its shorthand. README.md describes the format.
+import unicode
+import ./sheet { Drawing, Frame, Sheet }
+
+pub type Problem =
+  | not_utf8
+  | control_character
+  | bad_heading
+  | repeated_layer(Text)
+  | no_frames
+  | wrong_number(expected: Int)
+  | wrong_cell_count(expected: Int, found: Int)
+  | bad_name(Text)
+  | no_drawing_to_hold(layer: Text)
+  | no_sound_to_hold
+
+pub fn Problem.message(self) -> Text {
+  match self {
+    :not_utf8 => "the text isn't UTF-8"
+    :control_character => "the line has a control character"
+    :bad_heading => "expected a heading: 'frame', then a name for each layer, then 'speech'"
+    :repeated_layer(name) => "two columns are named '{name}'"
+    :no_frames => "the sheet has no frames"
+    :wrong_number(expected) => "expected the row to begin with frame number {expected}"
+    :wrong_cell_count(expected, found) => "expected {expected} cells after the frame number, "
+      + "but found {found} (write '.' in an empty cell)"
+    :bad_name(word) => "can't read '{word}': a name can't be ':' or contain '|', '[' or ']'"
+    :no_drawing_to_hold(layer) => "the '|' in layer {layer} has no drawing above it to hold"
+    :no_sound_to_hold => "the '|' in the speech column has no sound above it to hold"
+  }
+}
+
+pub data Mistake { line_number: Int, problem: Problem }
+
+pub fn parse(contents: [u8]) -> Sheet {
+  lines = decode(contents).lines()
+  var layers = List<Text>(), frames = List<Frame>()
+  for index, line in lines {
+    {
+      words = words_of(line)
+      if words.is_empty() { continue }
+      if layers.is_empty() {
+        layers = parse_heading(words)
+      } else {
+        frames.push(parse_row(words, layers, frames))
+      }
+    } catch problem {
+      fail Mistake { line_number: index + 1, problem }
+    }
+  }
+
+  if frames.is_empty() {
+    fail Mistake { line_number: max(lines.size, 1), problem: :no_frames }
+  }
+
+  Sheet { layers, frames }
+}
+
+fn decode(contents: [u8]) -> Str {
+  if contents.utf8() is some(text) { return text }
+  index = contents.split('\n').list().find_where(line => line.utf8() is none)
+    else panic("text that isn't UTF-8 has a line that isn't")
+  fail Mistake { line_number: index + 1, problem: :not_utf8 }
+}
+
+// Returns the words before any note.
+fn words_of(line: Str) -> List<Str> {
+  for c in line.chars {
+    if c != '\t' and c.is_unsafe_to_print() { fail Problem.control_character }
+  }
+
+  unicode.words(line.cut('#').0)
+}
+
+// The speech column is required even in a silent shot. Otherwise one that was headed "dialogue"
+// would be taken for a layer, and its frames would lose their protection.
+fn parse_heading(words: [Str]) -> List<Text> {
+  if words.size < 3
+      or not words[0].equals_no_case_ascii("frame")
+      or not words[words.size - 1].equals_no_case_ascii("speech") {
+    fail Problem.bad_heading
+  }
+
+  var layers = Set<Text>()
+  for word in words[1..words.size - 1] {
+    if layers.has(word) or word.equals_no_case_ascii("speech") { fail Problem.repeated_layer(word) }
+    layers.add(word)
+  }
+
+  layers.keys()
+}
+
+// Every cell has to be filled in, so that a forgotten one can't shift a sound into a layer.
+fn parse_row(words: [Str], layers: [Text], above: [Frame]) -> Frame {
+  require words.size > 0
+
+  number = above.size + 1
+  if words[0].bytes.parse_digits(10) != number { fail Problem.wrong_number(number) }
+  cells = words[1..]
+  if cells.size != layers.size + 1 { fail Problem.wrong_cell_count(layers.size + 1, cells.size) }
+
+  var stack = List<Drawing>()
+  for layer, name in layers {
+    stack.push(
+      if cells[layer] == "|" {
+        previous = above.last() else fail Problem.no_drawing_to_hold(name)
+        previous.stack[layer]
+      } else {
+        parse_name(cells[layer])
+      }
+    )
+  }
+
+  speech = cells[layers.size]
+  if speech != "|" { return Frame { stack, sound: parse_name(speech) } }
+  sound = above.last()?.sound else fail Problem.no_sound_to_hold
+  Frame { stack, sound, is_sound_held: true }
+}
+
+const marks = ascii_set("|[]")
+
+// Returns none for the dot that marks an empty cell.
+fn parse_name(word: Str) -> Text? {
+  if word == ":" or word.find_in(marks) is not none { fail Problem.bad_name(word) }
+  if word == "." { none } else { word }
+}

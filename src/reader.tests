@@ -1,0 +1,60 @@
+// Returns what one layer shows on each frame, such as "A A . B".
+fn shown(text: Str, layer: Int = 0) -> Text {
+  parse(text).frames.map(frame => frame.stack[layer] else ".").join(" ")
+}
+
+fn mistake_in(text: [u8]) -> (Int, Problem)? {
+  _ = parse(text) catch mistake { return (mistake.line_number, mistake.problem) }
+  none
+}
+
+test "a stroke holds the drawing above it, and a dot empties the layer" {
+  text = """
+    frame BG     Ada speech
+    1     street A1  .
+    2     |      |   .
+    3     |      .   .
+    4     |      |   .
+    5     market A2  .
+    """
+  expect parse(text).layers == ["BG", "Ada"]
+  expect shown(text, 0) == "street street street street market"
+  expect shown(text, 1) == "A1 A1 . . A2"
+}
+
+test "a held sound differs from one that's said twice" {
+  frames = parse("frame A speech\n1 a .\n2 | ba\n3 | |\n4 | ba\n5 | .").frames
+  expect frames.map(frame => frame.sound else ".").join(" ") == ". ba ba ba ."
+  expect frames.map(frame => frame.is_sound_held) == [false, false, true, false, false]
+}
+
+test "notes, blank lines, tabs, pasted spaces and Windows files are read" {
+  expect shown("\u{feff}# Shot 1\r\n\r\nFrame\tA\tSPEECH\r\n001\u{a0}Ọ̀ṣun\t. # wave\r\n2 | a:\r\n")
+    == "Ọ̀ṣun Ọ̀ṣun"
+}
+
+test "a mistake in the heading is reported with its line" {
+  expect mistake_in("") == (1, :no_frames)
+  expect mistake_in("# note\nframe A speech\n") == (2, :no_frames)
+  expect mistake_in("\n1 a .") == (2, :bad_heading)
+  expect mistake_in("frame speech") == (1, :bad_heading)
+  expect mistake_in("frame A dialogue") == (1, :bad_heading)
+  expect mistake_in("frame A B A speech") == (1, :repeated_layer("A"))
+  expect mistake_in("frame Speech A speech") == (1, :repeated_layer("Speech"))
+}
+
+test "a mistake in a row is reported with its line" {
+  heading = "frame A B speech\n"
+  expect mistake_in(heading + "2 a b .") == (2, :wrong_number(1))
+  expect mistake_in(heading + "1 a b .\n# note\n1 a b .") == (4, :wrong_number(2))
+  expect mistake_in(heading + "99999999999999999999 a b .") == (2, :wrong_number(1))
+  expect mistake_in(heading + "1 a ba") == (2, :wrong_cell_count(3, 2))
+  expect mistake_in(heading + "1 a b . .") == (2, :wrong_cell_count(3, 4))
+  expect mistake_in(heading + "1 a | .") == (2, :no_drawing_to_hold("B"))
+  expect mistake_in(heading + "1 a b |") == (2, :no_sound_to_hold)
+  expect mistake_in(heading + "1 a b .\n2 a b |") == (3, :no_sound_to_hold)
+  expect mistake_in(heading + "1 a|| b .") == (2, :bad_name("a||"))
+  expect mistake_in(heading + "1 a b :") == (2, :bad_name(":"))
+  expect mistake_in(heading + "1 a b . # \u{1b}[2J") == (2, :control_character)
+  expect mistake_in(concat([heading, "1 a b ", [0xff], "\n2 a b ."])) == (2, :not_utf8)
+}
