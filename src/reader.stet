@@ -1,6 +1,6 @@
 // Reads a sheet's text, and expands its shorthand. README.md describes the format.
 import unicode
-import ./sheet { Drawing, Frame, Sheet }
+import ./sheet { Cycle, Drawing, Frame, Layer, Sheet }
 
 pub type Problem =
   | not_utf8
@@ -13,6 +13,11 @@ pub type Problem =
   | bad_name(Text)
   | no_drawing_to_hold(layer: Text)
   | no_sound_to_hold
+  | lone_bracket
+  | nested_bracket(layer: Text)
+  | unopened_bracket(layer: Text)
+  | unclosed_bracket(layer: Text)
+  | no_cycle_to_repeat(layer: Text)
 
 pub fn Problem.message(self) -> Text {
   match self {
@@ -27,25 +32,37 @@ pub fn Problem.message(self) -> Text {
     :bad_name(word) => "can't read '{word}': a name can't be ':' or contain '|', '[' or ']'"
     :no_drawing_to_hold(layer) => "the '|' in layer {layer} has no drawing above it to hold"
     :no_sound_to_hold => "the '|' in the speech column has no sound above it to hold"
+    :lone_bracket => "a bracket has to touch a drawing or a stroke, as in '[A1' or '|]'"
+    :nested_bracket(layer) => "the '[' in layer {layer} is inside another bracket"
+    :unopened_bracket(layer) => "the ']' in layer {layer} has no '[' above it"
+    :unclosed_bracket(layer) => "the '[' in layer {layer} is never closed"
+    :no_cycle_to_repeat(layer) => "the ':' in layer {layer} has to be right below a ']' or a ':'"
   }
 }
 
 pub data Mistake { line_number: Int, problem: Problem }
 
+// A '[' that's waiting for its ']'.
+data Bracket { start: Size, line_number: Int }
+
+// A layer as far as it has been read.
+data Column { layer: Layer, open: Bracket? = none }
+
 pub fn parse(contents: [u8]) -> Sheet {
   lines = decode(contents).lines()
-  var layers = List<Text>(), frames = List<Frame>()
+  var columns = List<Column>(), frames = List<Frame>()
   for index, line in lines {
+    line_number = index + 1
     {
       words = words_of(line)
       if words.is_empty() { continue }
-      if layers.is_empty() {
-        layers = parse_heading(words)
+      if columns.is_empty() {
+        columns = parse_heading(words).map(name => Column { layer: Layer { name } })
       } else {
-        frames.push(parse_row(words, layers, frames))
+        frames.push(parse_row(words, line_number, edit columns, frames))
       }
     } catch problem {
-      fail Mistake { line_number: index + 1, problem }
+      fail Mistake { line_number, problem }
     }
   }
 
@@ -53,7 +70,15 @@ pub fn parse(contents: [u8]) -> Sheet {
     fail Mistake { line_number: max(lines.size, 1), problem: :no_frames }
   }
 
-  Sheet { layers, frames }
+  Sheet { layers: columns.map(column => column.finished()), frames }
+}
+
+fn Column.finished(self) -> Layer {
+  if @open is some(bracket) {
+    fail Mistake { line_number: bracket.line_number, problem: :unclosed_bracket(@layer.name) }
+  }
+
+  @layer
 }
 
 fn decode(contents: [u8]) -> Str {
@@ -91,30 +116,56 @@ fn parse_heading(words: [Str]) -> List<Text> {
 }
 
 // Every cell has to be filled in, so that a forgotten one can't shift a sound into a layer.
-fn parse_row(words: [Str], layers: [Text], above: [Frame]) -> Frame {
+fn parse_row(words: [Str], line_number: Int, edit columns: [Column], above: [Frame]) -> Frame {
   require words.size > 0
 
   number = above.size + 1
   if words[0].bytes.parse_digits(10) != number { fail Problem.wrong_number(number) }
   cells = words[1..]
-  if cells.size != layers.size + 1 { fail Problem.wrong_cell_count(layers.size + 1, cells.size) }
+  if cells.size != columns.size + 1 { fail Problem.wrong_cell_count(columns.size + 1, cells.size) }
 
   var stack = List<Drawing>()
-  for layer, name in layers {
-    stack.push(
-      if cells[layer] == "|" {
-        previous = above.last() else fail Problem.no_drawing_to_hold(name)
-        previous.stack[layer]
-      } else {
-        parse_name(cells[layer])
-      }
-    )
+  for index in 0..columns.size {
+    stack.push(columns[index].parse_cell(cells[index], line_number, above, index))
   }
 
-  speech = cells[layers.size]
+  speech = cells[columns.size]
   if speech != "|" { return Frame { stack, sound: parse_name(speech) } }
   sound = above.last()?.sound else fail Problem.no_sound_to_hold
   Frame { stack, sound, is_sound_held: true }
+}
+
+// Returns the drawing for the frame that follows `above`. `index` is this layer's place in a stack.
+fn Column.parse_cell(
+  edit self,
+  cell: Str,
+  line_number: Int,
+  above: [Frame],
+  index: Int,
+) -> Drawing {
+  at = above.size
+  if cell == ":" {
+    edit cycle = @layer.cycles.last() else fail Problem.no_cycle_to_repeat(@layer.name)
+    if cycle.end != at { fail Problem.no_cycle_to_repeat(@layer.name) }
+    cycle.end += 1
+    return above[at - cycle.period].stack[index]
+  }
+
+  word = cell.trim_prefix("[").trim_suffix("]")
+  if word.is_empty() { fail Problem.lone_bracket }
+  if cell.starts_with("[") {
+    if @open is not none { fail Problem.nested_bracket(@layer.name) }
+    @open = Bracket { start: at, line_number }
+  }
+
+  if cell.ends_with("]") {
+    bracket = @open.take() else fail Problem.unopened_bracket(@layer.name)
+    @layer.cycles.push(Cycle { start: bracket.start, period: at + 1 - bracket.start, end: at + 1 })
+  }
+
+  if word != "|" { return parse_name(word) }
+  previous = above.last() else fail Problem.no_drawing_to_hold(@layer.name)
+  previous.stack[index]
 }
 
 const marks = ascii_set("|[]")

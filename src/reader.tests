@@ -17,7 +17,7 @@ test "a stroke holds the drawing above it, and a dot empties the layer" {
     4     |      |   .
     5     market A2  .
     """
-  expect parse(text).layers == ["BG", "Ada"]
+  expect parse(text).layers.map(layer => layer.name) == ["BG", "Ada"]
   expect shown(text, 0) == "street street street street market"
   expect shown(text, 1) == "A1 A1 . . A2"
 }
@@ -57,4 +57,38 @@ test "a mistake in a row is reported with its line" {
   expect mistake_in(heading + "1 a b :") == (2, :bad_name(":"))
   expect mistake_in(heading + "1 a b . # \u{1b}[2J") == (2, :control_character)
   expect mistake_in(concat([heading, "1 a b ", [0xff], "\n2 a b ."])) == (2, :not_utf8)
+}
+
+// Returns a silent sheet with one layer, A, from its cells as in "a | b".
+fn one_layer(cells: Str) -> Text {
+  var text = "frame A speech\n"
+  for at, cell in cells.words().list() { text.add("{at + 1} {cell} .\n") }
+  text
+}
+
+test "colons repeat the bracket above them, and may stop partway through it" {
+  expect shown(one_layer("[a | b] : : : : c")) == "a a b a a b a c"
+  expect shown(one_layer("[a . |] : : | |")) == "a . . a . . ."
+  expect shown(one_layer("a [| b] : [c] : [d e] [f g] :")) == "a a b a c c d e f g f"
+  expect parse(one_layer("a [b c] : : : d")).layers[0].cycles
+    == [Cycle { start: 1, period: 2, end: 6 }]
+}
+
+test "each layer has its own cycles" {
+  text = "frame A B speech\n1 [a [p .\n2 b] q .\n3 : r] .\n4 : : .\n5 : : ."
+  expect shown(text, 0) == "a b a b a"
+  expect shown(text, 1) == "p q r p q"
+}
+
+test "a mistake in a cycle is reported with its line" {
+  expect mistake_in(one_layer("a [b c")) == (3, :unclosed_bracket("A"))
+  expect mistake_in(one_layer("a b]")) == (3, :unopened_bracket("A"))
+  expect mistake_in(one_layer("[a [b c]")) == (3, :nested_bracket("A"))
+  expect mistake_in(one_layer("a :")) == (3, :no_cycle_to_repeat("A"))
+  expect mistake_in(one_layer("[a b] | :")) == (5, :no_cycle_to_repeat("A"))
+  expect mistake_in(one_layer("[a b] [c : d]")) == (5, :no_cycle_to_repeat("A"))
+  expect mistake_in(one_layer("[a b] :]")) == (4, :unopened_bracket("A"))
+  expect mistake_in(one_layer("[a ]")) == (3, :lone_bracket)
+  expect mistake_in(one_layer("[[a b]]")) == (2, :bad_name("[a"))
+  expect mistake_in("frame A speech\n1 a [ba") == (2, :bad_name("[ba"))
 }

@@ -11,5 +11,11 @@ pub data Frame {
 
 pub fn Frame.is_spoken(self) -> Bool { @sound is not none }
 
-pub data Sheet { layers: List<Text>, frames: List<Frame> }
+// The `period` frames from `start` are in brackets, and they repeat until just before `end`.
+// Positions count from 0 here, and from 1 in all that a user sees.
+pub data Cycle { start: Size, period: Size, end: Size } where 1 <= period <= end - start
+
+pub data Layer { name: Text, cycles: List<Cycle> = [] }
+
+pub data Sheet { layers: List<Layer>, frames: List<Frame> }
   where every frame in frames { frame.stack.size == layers.size }

@@ -17,7 +17,7 @@ pub fn expanded(sheet: Sheet) -> Text {
 
 fn heading(sheet: Sheet) -> List<Text> {
   var row: List<Text> = ["frame"]
-  row.extend(sheet.layers)
+  for layer in sheet.layers { row.push(layer.name) }
   row.push("speech")
   row
 }
