@@ -1,6 +1,6 @@
 // Reads a sheet's text, and expands its shorthand. README.md describes the format.
 import unicode
-import ./sheet { Cycle, Drawing, Frame, Layer, Sheet }
+import ./sheet { Cycle, Drawing, Frame, Layer, Note, Sheet }
 
 pub type Problem =
   | not_utf8
@@ -50,11 +50,17 @@ data Column { layer: Layer, open: Bracket? = none }
 
 pub fn parse(contents: [u8]) -> Sheet {
   lines = decode(contents).lines()
-  var columns = List<Column>(), frames = List<Frame>()
+  var columns = List<Column>(), frames = List<Frame>(), notes = List<Note>()
   for index, line in lines {
     line_number = index + 1
     {
       words = words_of(line)
+      note = line[line.find_or_end('#')..].trim_end()
+      if words.is_empty() or not note.is_empty() {
+        row = if columns.is_empty() { 0 } else { frames.size + 1 }
+        notes.push(Note { row, is_beside: not words.is_empty(), text: note })
+      }
+
       if words.is_empty() { continue }
       if columns.is_empty() {
         columns = parse_heading(words).map(name => Column { layer: Layer { name } })
@@ -70,7 +76,7 @@ pub fn parse(contents: [u8]) -> Sheet {
     fail Mistake { line_number: max(lines.size, 1), problem: :no_frames }
   }
 
-  Sheet { layers: columns.map(column => column.finished()), frames }
+  Sheet { layers: columns.map(column => column.finished()), frames, notes }
 }
 
 fn Column.finished(self) -> Layer {

@@ -17,5 +17,27 @@ pub data Cycle { start: Size, period: Size, end: Size } where 1 <= period <= end
 
 pub data Layer { name: Text, cycles: List<Cycle> = [] }
 
-pub data Sheet { layers: List<Layer>, frames: List<Frame> }
+// A comment or a blank line. It's above or beside a row, where row 0 is the heading, row 1 is the
+// first frame, and the row after the last frame is the foot of the sheet.
+pub data Note { row: Size, is_beside: Bool, text: Text }
+
+pub data Sheet { layers: List<Layer>, frames: List<Frame>, notes: List<Note> }
   where every frame in frames { frame.stack.size == layers.size }
+    and every index, layer in layers { cycles_are_true(layer.cycles, frames, index) }
+
+// A cycle is written as colons, so one that didn't match its frames would change the drawings.
+fn cycles_are_true(cycles: [Cycle], frames: [Frame], layer: Int) -> Bool {
+  var previous_end = 0
+  for cycle in cycles {
+    if cycle.start < previous_end or cycle.end > frames.size { return false }
+    for at in cycle.start + cycle.period..cycle.end {
+      if not show_the_same(frames[at], frames[at - cycle.period], layer) { return false }
+    }
+
+    previous_end = cycle.end
+  }
+
+  true
+}
+
+pub fn show_the_same(a: Frame, b: Frame, layer: Int) -> Bool { a.stack[layer] == b.stack[layer] }

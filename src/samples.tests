@@ -1,0 +1,68 @@
+// Builds sheets for the other tests.
+import ./reader
+import ./sheet { Sheet }
+
+// There are few names, so that a drawing often comes back.
+pub table Mark | cell: Str {
+  a            | "a"
+  b            | "b"
+  empty        | "."
+  stroke       | "|"
+}
+
+// Each of a layer's passages is some cells, which are in brackets if they have a count of repeats.
+pub data Passage { first: Mark, rest: Marks, repeats: Repeats? }
+pub type Marks = List<Mark> where it.size <= 3
+pub type Repeats = Int where 0 <= it <= 9
+pub type Passages = List<Passage> where it.size <= 4
+pub type Speech = List<Mark> where it.size <= 12
+
+// Any value of this makes a valid sheet.
+pub data Sample { back: Passages, front: Passages, speech: Speech }
+
+pub fn Sample.text(self) -> Text {
+  back = cells_of(@back)
+  front = cells_of(@front)
+  var text = "# top\nframe Back Front speech # heading\n", is_silent = true
+  for at in 0..max(back.size, front.size) {
+    mark = @speech.get(at) else Mark.empty
+    sound = if is_silent and mark == :stroke { "." } else { mark.cell }
+    is_silent = sound == "."
+    text.add("# above {at}\n{at + 1} {back.get(at) else "|"} {front.get(at) else "|"} {sound}")
+    text.add(" # beside {at}\n")
+  }
+
+  text + "# foot\n"
+}
+
+pub fn Sample.sheet(self) -> Sheet { reader.parse(@text()) }
+
+fn cells_of(passages: [Passage]) -> List<Text> {
+  var cells: List<Text> = ["a"]
+  for passage in passages {
+    start = cells.size
+    cells.push(passage.first.cell)
+    for mark in passage.rest { cells.push(mark.cell) }
+    if passage.repeats is some(repeats) {
+      cells[start].insert(0, "[")
+      cells[cells.size - 1].add("]")
+      cells.grow_by(repeats, ":")
+    }
+  }
+
+  cells
+}
+
+// Builds a sheet from its columns, such as ["a | b", ". ba |"], where the last is the speech.
+pub fn sheet_of(columns: [Str]) -> Sheet {
+  var text = "frame"
+  for layer in 1..columns.size { text.add(" L{layer}") }
+  text.add(" speech\n")
+  for at in 0..columns[0].words().count() {
+    text.add("{at + 1}")
+    for column in columns { text.add(" {column.words().list()[at]}") }
+    text.add("\n")
+  }
+
+  reader.parse(text)
+}
