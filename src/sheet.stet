@@ -11,6 +11,11 @@ pub data Frame {
 
 pub fn Frame.is_spoken(self) -> Bool { @sound is not none }
 
+// The layers are the first columns, and the speech is the one after them.
+pub fn Frame.cell(self, column: Size) -> Str? {
+  if column < @stack.size { @stack[column] } else { @sound }
+}
+
 // The `period` frames from `start` are in brackets, and they repeat until just before `end`.
 // Positions count from 0 here, and from 1 in all that a user sees.
 pub data Cycle { start: Size, period: Size, end: Size } where 1 <= period <= end - start

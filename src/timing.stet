@@ -9,21 +9,63 @@ pub data Request { start: Size, end: Size, length: Size } where start < end and 
 pub type Refusal = past_the_end | all_spoken | too_short(shortest: Int)
 
 // Returns the number of copies of each frame.
-pub fn plan(frames: [Frame], request: Request) -> List<Int> {
+pub fn plan(frames: [Frame], layer_count: Size, request: Request) -> List<Int> {
   if request.end > frames.size { fail Refusal.past_the_end }
   is_free = List.filled_by(
     frames.size,
     at => request.start <= at < request.end and not frames[at].is_spoken(),
   )
   size = request.end - request.start
-  if request.length < size { fail Refusal.too_short(size) }
-  lengthen(is_free, request.length - size)
+  if request.length >= size { return lengthen(is_free, request.length - size) }
+
+  is_spare = spare_frames(frames, layer_count, is_free)
+  shortest = size - is_spare.count(spare => spare)
+  if request.length < shortest { fail Refusal.too_short(shortest) }
+  is_hold = List.filled_by(frames.size, at => at + 1 < request.end and frames[at] == frames[at + 1])
+  shorten(is_spare, is_hold, size - request.length)
 }
 
 // Every free frame gets an equal share, so holds keep their proportions.
 fn lengthen(is_free: [Bool], extra: Size) -> List<Int> {
   if extra > 0 and not is_free.has(true) { fail Refusal.all_spoken }
   spread(extra, is_free).map(share => 1 + share)
+}
+
+// Drops `surplus` spare frames. Those that only hold the picture go first. The others lose a
+// combination of drawings, as when two layers on twos change on alternate frames.
+fn shorten(is_spare: [Bool], is_hold: [Bool], surplus: Size) -> List<Int> {
+  is_first_choice = List.filled_by(is_spare.size, at => is_spare[at] and is_hold[at])
+  is_second_choice = List.filled_by(is_spare.size, at => is_spare[at] and not is_hold[at])
+  first_amount = min(surplus, is_first_choice.count(chosen => chosen))
+  first_drops = spread(first_amount, is_first_choice)
+  second_drops = spread(surplus - first_amount, is_second_choice)
+  List.filled_by(is_spare.size, at => 1 - first_drops[at] - second_drops[at])
+}
+
+// Finds a largest set of free frames that can all be dropped, while every exposure keeps a frame.
+// An exposure is a run of frames on which a column doesn't change, so a gap in a layer or a pause
+// in the speech is one too. A free frame is kept only if it's an exposure's last chance. Waiting
+// that long lets it serve as many other exposures as any frame could.
+fn spare_frames(frames: [Frame], layer_count: Size, is_free: [Bool]) -> List<Bool> {
+  var is_spare = List<Bool>(), exposure_starts = List.filled(layer_count + 1, 0), last_kept = -1
+  for at in 0..frames.size {
+    var is_kept = not is_free[at]
+    for column in 0..exposure_starts.size {
+      if ends_exposure(frames, column, at) {
+        if last_kept < exposure_starts[column] { is_kept = true }
+        exposure_starts[column] = at + 1
+      }
+    }
+
+    if is_kept { last_kept = at }
+    is_spare.push(not is_kept)
+  }
+
+  is_spare
+}
+
+fn ends_exposure(frames: [Frame], column: Size, at: Size) -> Bool {
+  at + 1 == frames.size or frames[at].cell(column) != frames[at + 1].cell(column)
 }
 
 pub fn apply(frames: [Frame], copies: [Int]) -> List<Frame> {

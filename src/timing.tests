@@ -3,7 +3,12 @@ import ./samples { sheet_of }
 // Retimes frames `from` to `to`, counted from 1, and returns the columns, as in "a a b / . ba .".
 fn retimed(columns: [Str], from: Size, to: Size, length: Size) -> Text {
   sheet = sheet_of(columns)
-  frames = apply(sheet.frames, plan(sheet.frames, Request { start: from - 1, end: to, length }))
+  frames = apply(sheet.frames, plan(sheet.frames, sheet.layers.size, Request {
+    start: from - 1,
+    end: to,
+    length,
+  }))
+
   var text = ""
   for layer in 0..sheet.layers.size {
     text.add(frames.map(frame => frame.stack[layer] else ".").join(" ") + " / ")
@@ -29,4 +34,118 @@ test "a passage that's all speech can only keep its length" {
 
 test "a passage has to be on the sheet" {
   expect retimed(["a b", ". ."], 2, 3, 5) fails Refusal.past_the_end
+}
+
+test "shortening takes most from the longest holds" {
+  expect retimed(["a | b | c |", ". . . . . ."], 1, 6, 3) == "a b c / . . ."
+  expect retimed(["a | | | | b | | c", ". . . . . . . . ."], 1, 9, 6) == "a a a b b c / . . . . . ."
+}
+
+test "shortening is refused when a drawing would be lost, even one that comes back" {
+  expect retimed(["a | b a", ". . . ."], 1, 4, 2) fails Refusal.too_short(3)
+  expect retimed(["[a b] : :", ". . . ."], 1, 4, 2) fails Refusal.too_short(4)
+}
+
+test "shortening keeps the speech, and a frame of each pause and each gap" {
+  expect retimed(["a | | | | |", "ba | . . . ba"], 1, 6, 4) == "a a a a / ba ba . ba"
+  expect retimed(["a | | | | |", "ba | . . . ba"], 1, 6, 3) fails Refusal.too_short(4)
+  expect retimed(["a . . a", ". . . ."], 1, 4, 2) fails Refusal.too_short(3)
+}
+
+test "layers that change on alternate frames can be shortened, once the plain holds are gone" {
+  columns: List<Str> = ["a | b | c | |", "p q | r | s |", ". . . . . . ."]
+  expect retimed(columns, 1, 7, 6) == "a a b b c c / p q q r r s / . . . . . ."
+  expect retimed(columns, 1, 7, 4) == "a b c c / p q r s / . . . ."
+  expect retimed(columns, 1, 7, 3) fails Refusal.too_short(4)
+}
+
+test "a drawing that's held across the passage's edge needs no frame inside it" {
+  expect retimed(["a | b c |", ". . . . ."], 2, 4, 1) == "a b c / . . ."
+}
+
+// The rest of this file checks the plan against a search of every way to drop frames.
+
+// What each column shows in turn, read from the fields so as to share nothing with the code.
+fn orders(frames: [Frame]) -> List<List<Text?>> {
+  var columns = [
+    frames.map(frame => frame.stack[0]),
+    frames.map(frame => frame.stack[1]),
+    frames.map(frame => frame.sound),
+  ]
+  for edit column in columns { column.dedup() }
+  copy columns[..]
+}
+
+fn keeps_the_rules(before: [Frame], after: [Frame], start: Int, end: Int) -> Bool {
+  after.size >= start + before.size - end
+    and after[..start] == before[..start]
+    and after.last_items(before.size - end) == before[end..]
+    and after.filter(frame => frame.sound is not none)
+      == before.filter(frame => frame.sound is not none)
+    and orders(after) == orders(before)
+}
+
+fn shortest_by_search(frames: [Frame], start: Int, end: Int) -> Int {
+  var shortest = end - start
+  for kept_bits in 0..(1 << (end - start)) {
+    var kept = List<Frame>()
+    for at, frame in frames {
+      if at < start or at >= end or ((kept_bits >> (at - start)) & 1) == 1 { kept.push(frame) }
+    }
+
+    if keeps_the_rules(frames, kept, start, end) {
+      shortest = min(shortest, kept.size - start - (frames.size - end))
+    }
+  }
+
+  shortest
+}
+
+// Holds and silence are common here, since they're what can be retimed.
+type Change = nothing | back | front | both | speech
+type Changes = List<Change> where 1 <= it.size <= 8
+
+fn frames_from(changes: [Change]) -> List<Frame> {
+  var frames = List<Frame>(), frame = Frame { stack: ["a", none] }
+  for change in changes {
+    if change is :back | :both {
+      frame.stack[0] = if frame.stack[0] == "a" { "b" } else { "a" }
+    }
+
+    if change is :front | :both {
+      frame.stack[1] = if frame.stack[1] is none { "p" } else { none }
+    }
+
+    if change is :speech {
+      frame.sound = if frame.sound is none { "ba" } else { none }
+    }
+
+    frames.push(frame)
+  }
+
+  frames
+}
+
+test "a request is met within the rules, or refused because nothing could meet it" (
+  changes: Changes,
+) {
+  frames = frames_from(changes)
+  for start in 0..frames.size {
+    for end in start + 1..=frames.size {
+      shortest = shortest_by_search(frames, start, end)
+      is_all_spoken = frames[start..end].all(frame => frame.sound is not none)
+      for length in 1..=end - start + 3 {
+        request = Request { start, end, length }
+        if length < shortest {
+          expect plan(frames, 2, request) fails Refusal.too_short(shortest)
+        } else if length > end - start and is_all_spoken {
+          expect plan(frames, 2, request) fails Refusal.all_spoken
+        } else {
+          after = apply(frames, plan(frames, 2, request))
+          expect after.size == frames.size - (end - start) + length
+          expect keeps_the_rules(frames, after, start, end)
+        }
+      }
+    }
+  }
 }
