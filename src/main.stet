@@ -3,16 +3,34 @@ import cli
 import io
 import system
 import ./reader
+import ./retime { retime }
 import ./sheet { Sheet }
+import ./timing { Refusal, Request }
 import ./writer
 
 // Reads an animator's exposure sheet. A SHEET of - is standard input.
 type Command =
   | expand(sheet: cli.FileOrDash)  // print the drawings that show on every frame
+  // change a passage's length, and write the revised sheet
+  | retime(sheet: cli.FileOrDash, Retiming)
+
+data Retiming {
+  from: Frames = 1,  // the passage's first frame
+  to: Frames?,       // its last frame, if that isn't the sheet's last
+  length: Frames,    // how many frames it should last
+  out: cli.File?,    // save the revised sheet here, in place of printing it
+} where from <= (to else from), "--from is after --to"
+
+type Frames = Size where it >= 1, "must be at least 1"
 
 Command is cli.Cli
 
+Retiming is cli.Cli {
+  from as "--from FRAME", to as "--to FRAME", length as "--length FRAMES", out as "-o --out FILE"
+}
+
 table Outcome  | exit_code: u8 {
+  refused      | 1
   bad_input    | 2
   write_failed | 3
 }
@@ -31,15 +49,50 @@ fn load(file: cli.FileOrDash) -> Sheet {
   }
 }
 
-fn write(text: Str) {
-  io.with_stdout(add => add(text)) catch e {
-    fail Failure { outcome: :write_failed, message: "can't write {e.unquoted()}" }
+fn write(text: Str, out: Path?) {
+  io.save_or_print(out, add => add(text)) catch e { fail write_failure(e) }
+}
+
+fn write_failure(error: io.Error) -> Failure {
+  Failure { outcome: :write_failed, message: "can't write {error.unquoted()}" }
+}
+
+fn run_retime(file: cli.FileOrDash, retiming: Retiming) {
+  sheet = load(file)
+  out = retiming.out?.path()
+
+  // Dropped frames can't be recovered, so the original is never replaced.
+  if file.path() is some(original) and out is some(target) {
+    is_same = io.is_same_file(original, target) catch e { fail write_failure(e) }
+    if is_same {
+      fail Failure { outcome: :bad_input, message: "--out is the sheet that's being read" }
+    }
+  }
+
+  // With no --to, a --from that's past the end makes a passage that's refused for that reason.
+  end = retiming.to else max(sheet.frames.size, retiming.from)
+  request = Request { start: retiming.from - 1, end, length: retiming.length }
+  revised = retime(sheet, request) catch refusal {
+    fail Failure { outcome: :refused, message: explain(refusal, request, sheet.frames.size) }
+  }
+
+  write(writer.shorthand(revised), out)
+}
+
+fn explain(refusal: Refusal, request: Request, frame_count: Size) -> Text {
+  passage = "frames {request.start + 1} to {request.end}"
+  match refusal {
+    :past_the_end => "there's no frame {request.end}: the sheet ends at frame {frame_count}"
+    :all_spoken => "can't lengthen {passage}: they're all tied to speech"
+    :too_short(shortest) => "can't shorten {passage} to {request.length}: "
+      + "their drawings and speech need at least {shortest} frames"
   }
 }
 
 fn run(command: Command) {
   match command {
-    :expand(file) => write(writer.expanded(load(file)))
+    :expand(file) => write(writer.expanded(load(file)), none)
+    :retime(file, retiming) => run_retime(file, retiming)
   }
 }
 

@@ -1,5 +1,7 @@
 // These tests run the real main on a simulated machine.
-import server/scenarios { CommandResult, run_command, start_command }
+import server/scenarios {
+  CommandResult, check_all_or_nothing, check_concurrent, read_file, run_command, start_command,
+}
 
 const greeting = """
   frame BG Ada speech
@@ -53,4 +55,95 @@ test "a reader that goes away ends the tool with 141" with scenarios {
     process.close_output()
     expect process.wait_for_exit(1m) == 141
   })
+}
+
+const shortened = """
+  frame  BG      Ada  speech
+      1  street  A1   .
+      2  |       A2   ba
+      3  |       |    |
+      4  |       A3   .
+
+  """
+
+test "retime prints the revised sheet, or saves it" with scenarios {
+  with_tool(() => {
+    expect run_command("retime shot --length 4") == CommandResult { stdout: shortened }
+    expect run_command("retime - --length 4 -o new", input: greeting) == CommandResult {}
+    expect read_file("new") == shortened
+    expect read_file("shot") == greeting
+  })
+}
+
+test "a passage includes both of its ends" with scenarios {
+  stdout = """
+    frame  BG      Ada  speech
+        1  street  A1   .
+        2  |       |    .
+        3  |       |    .
+        4  |       A2   ba
+        5  |       |    |
+        6  |       A3   .
+        7  |       |    .
+        8  |       |    .
+
+    """
+  with_tool(() => {
+    expect run_command("retime shot --from 2 --to 5 --length 6") == CommandResult { stdout }
+  })
+}
+
+test "a refusal says why, and writes nothing" with scenarios {
+  with_tool(() => {
+    expect run_command("retime shot --length 3 -o new") == failure(
+      1,
+      "can't shorten frames 1 to 6 to 3: their drawings and speech need at least 4 frames",
+    )
+    expect run_command("retime shot --from 3 --to 4 --length 3 -o new")
+      == failure(1, "can't lengthen frames 3 to 4: they're all tied to speech")
+    expect run_command("retime shot --to 7 --length 3 -o new")
+      == failure(1, "there's no frame 7: the sheet ends at frame 6")
+    expect run_command("retime shot --from 9 --length 3 -o new")
+      == failure(1, "there's no frame 9: the sheet ends at frame 6")
+    expect read_file("new") is none
+  })
+}
+
+test "a wrong command line is rejected" with scenarios {
+  options =
+    each("", "--length 0", "--length -1", "--length 2 --from 0", "--length 2 --from 3 --to 2")
+  with_tool(() => {
+    result = run_command("retime shot {options}".trim())
+    expect result.exit_code == 2 and result.stdout == ""
+  })
+}
+
+test "the original is never replaced, and a failed save is reported" with scenarios {
+  with_tool(() => {
+    expect run_command("retime shot --length 4 -o ./shot")
+      == failure(2, "--out is the sheet that's being read")
+    expect read_file("shot") == greeting
+    expect run_command("retime shot --length 4 -o lost/new")
+      == failure(3, "can't write lost/new: no such file or folder")
+  })
+}
+
+test "whatever fails, the output file is the old one or the whole new one" with scenarios {
+  with_tool(() => {
+    scenarios.write_file("new", shortened)
+    check_all_or_nothing("retime shot --length 9 -o new", reads: ["expand new"])
+  })
+}
+
+table Concurrent | arguments: Str {
+  shorten        | "retime shot --length 4 -o new"
+  lengthen       | "retime shot --length 9 -o new"
+  expand         | "expand new"
+}
+
+test "two commands at once act as if one ran after the other" (
+  first: Concurrent,
+  second: Concurrent,
+) with scenarios {
+  with_tool(() => check_concurrent(first.arguments, second.arguments))
 }
