@@ -1,16 +1,18 @@
 // Makes the revised sheet, by moving all that's written on the old one to its new frames.
-import ./sheet { Layer, Note, Sheet }
+import ./sheet { Cycle, Frame, Layer, Note, Sheet, show_the_same }
 import ./timing { Request }
 
 pub fn retime(sheet: Sheet, request: Request) -> Sheet {
   copies = timing.plan(sheet.frames, sheet.layers.size, request)
   frames = timing.apply(sheet.frames, copies)
   positions = new_positions(copies)
-  Sheet {
-    layers: sheet.layers.map(layer => Layer { name: layer.name }),
-    frames,
-    notes: sheet.notes.map(note => moved_note(note, positions)),
+  var layers = List<Layer>()
+  for index, layer in sheet.layers {
+    cycles = layer.cycles.flat_map(cycle => surviving_cycles(cycle, positions, frames, index))
+    layers.push(Layer { name: layer.name, cycles })
   }
+
+  Sheet { layers, frames, notes: sheet.notes.map(note => moved_note(note, positions)) }
 }
 
 // Returns where each old frame begins in the revised sheet, and then where that sheet ends. A
@@ -25,4 +27,42 @@ fn new_positions(copies: [Int]) -> List<Int> {
 // hold's earlier frames before its last, and never a whole passage.
 fn moved_note(note: Note, positions: [Int]) -> Note {
   if note.row == 0 { note } else { Note { ..note, row: positions[note.row - 1] + 1 } }
+}
+
+// Returns the brackets that can still be written for a cycle, given the retimed frames. Retiming
+// may leave its turns unequal, so this looks for a run of equal turns at each end of it. The frames
+// between those are written out.
+fn surviving_cycles(cycle: Cycle, positions: [Int], frames: [Frame], layer: Int) -> List<Cycle> {
+  start = positions[cycle.start]
+  end = positions[cycle.end]
+  var survivors = List<Cycle>(), taken_until = start
+
+  // Each of its drawings keeps a frame, but one that's held on from above may keep it there.
+  first_period = positions[cycle.start + cycle.period] - start
+  if first_period > 0 {
+    var until = start + first_period
+    while until < end and show_the_same(frames[until], frames[until - first_period], layer) {
+      until += 1
+    }
+
+    if until == end or until - start >= 2 * first_period {
+      survivors.push(Cycle { start, period: first_period, end: until })
+      taken_until = until
+    }
+  }
+
+  last_period = end - positions[cycle.end - cycle.period]
+  if last_period > 0 {
+    var since = end - last_period
+    while since > taken_until
+        and show_the_same(frames[since - 1], frames[since - 1 + last_period], layer) {
+      since -= 1
+    }
+
+    if end - since >= 2 * last_period {
+      survivors.push(Cycle { start: since, period: last_period, end })
+    }
+  }
+
+  survivors
 }

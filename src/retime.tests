@@ -1,5 +1,5 @@
 import ./reader
-import ./samples { Sample }
+import ./samples { Sample, sheet_of }
 import ./writer
 
 fn revised_text(text: Str, request: Request) -> Text {
@@ -44,8 +44,37 @@ test "a revised sheet reads back as the retimed frames, with every note" (
     revised = retime(sheet, Request { start, end, length }) catch _ { continue }
     text = writer.shorthand(revised)
     expect reader.parse(text).frames == revised.frames
+      and reader.parse(text).layers == revised.layers
     for note in sheet.notes {
       expect text.contains("{note.text}\n") or text.contains("{note.text} ")
     }
   }
+}
+
+// Retimes frames `from` to `to` of a silent layer, counted from 1, and returns its written cells.
+fn revised_cells(cells: Str, from: Size, to: Size, length: Size) -> Text {
+  sheet = sheet_of([cells, ". ".repeat(cells.words().count())])
+  text = writer.shorthand(retime(sheet, Request { start: from - 1, end: to, length }))
+  text.lines()[1..].map(line => Text(line.words().list()[1])).join(" ")
+}
+
+test "a cycle outside the passage keeps its bracket" {
+  expect revised_cells("x | [a b] : y |", 1, 2, 1) == "x [a b] : y |"
+  expect revised_cells("x | [a b] : y |", 6, 7, 3) == "x | [a b] : y | |"
+}
+
+test "a cycle that's retimed evenly keeps its bracket" {
+  expect revised_cells("[a b] : : :", 1, 5, 10) == "[a | b |] : : : : : :"
+  expect revised_cells("[a | b |] : : : :", 1, 8, 4) == "[a b] : :"
+}
+
+test "a cycle is written out where its turns have become unequal, and resumes afterward" {
+  expect revised_cells("[a b] : : : : : : : :", 5, 5, 3) == "[a b] : : : | [a b] : : : :"
+  expect revised_cells("[a b] : :", 3, 3, 2) == "a b a | b"
+}
+
+test "asking for the same length changes nothing" (sample: Sample) {
+  sheet = sample.sheet()
+  expect retime(sheet, Request { start: 0, end: sheet.frames.size, length: sheet.frames.size })
+    == sheet
 }
