@@ -1,10 +1,37 @@
 // Makes the revised sheet, by moving all that's written on the old one to its new frames.
+import ./proofs/copies as lemmas
 import ./sheet { Cycle, Frame, Layer, Note, Sheet, show_the_same }
 import ./timing { Request }
 
 pub fn retime(sheet: Sheet, request: Request) -> Sheet {
+  // The passage has exactly the requested length, between frames that haven't changed.
+  claim if succeeds {
+    result.frames.size == sheet.frames.size - (request.end - request.start) + request.length
+      and result.frames[..request.start] == sheet.frames[..request.start]
+      and result.frames[request.start + request.length..] == sheet.frames[request.end..]
+  }
+
+  // The spoken frames are the same ones, with the same drawings: none is added or lost.
+  claim if succeeds {
+    result.frames.filter(frame => frame.sound is not none)
+      == sheet.frames.filter(frame => frame.sound is not none)
+  }
+
+  // A passage that has a silent frame can always be lengthened.
+  claim if request.end <= sheet.frames.size
+      and request.length >= request.end - request.start
+      and any at in request.start..request.end { sheet.frames[at].sound is none } {
+    succeeds
+  }
+
   copies = timing.plan(sheet.frames, sheet.layers.size, request)
   frames = timing.apply(sheet.frames, copies)
+  proof lemmas.size_is_the_sum(sheet.frames, copies, copies.size)
+  proof lemmas.single_copies_change_nothing(sheet.frames, copies, 0, request.start)
+  proof lemmas.single_copies_change_nothing(sheet.frames, copies, request.end, copies.size)
+  proof lemmas.earlier_frames_come_first(sheet.frames, copies, request.start, copies.size)
+  proof lemmas.speech_is_kept(sheet.frames, copies, copies.size)
+
   positions = new_positions(copies)
   var layers = List<Layer>()
   for index, layer in sheet.layers {

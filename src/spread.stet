@@ -3,11 +3,25 @@
 pub fn spread(amount: Size, is_chosen: [Bool]) -> List<Int> {
   require amount == 0 or is_chosen.has(true)
 
+  claim result.size == is_chosen.size and result.sum() == amount
+  claim every at, share in result { share >= 0 and (is_chosen[at] or share == 0) }
+  claim if amount <= is_chosen.count(chosen => chosen) {
+    every share in result { share <= 1 }
+  }
+
   places = is_chosen.count(chosen => chosen)
 
   // Starting halfway puts the odd ones in the middle, and not at the end.
   var shares = List<Int>(), carry = places / 2
-  for chosen in is_chosen {
+  for at, chosen in is_chosen {
+    invariant shares.size == at and 0 <= carry and (carry < places or places == 0)
+    invariant shares.sum() * places + carry
+      == places / 2 + amount * is_chosen[..at].count(each => each)
+    invariant every i, share in shares { share >= 0 and (is_chosen[i] or share == 0) }
+    invariant if amount <= places {
+      every share in shares { share <= 1 }
+    }
+
     if chosen {
       shares.push((carry + amount) / places)
       carry = (carry + amount) % places

@@ -1,5 +1,6 @@
 // Decides how many times each frame appears in a retimed sheet. Only whole frames are repeated or
 // dropped, so the layers and the speech can't slip against each other.
+import ./proofs/copies { copied }
 import ./sheet { Frame }
 import ./spread { spread }
 
@@ -10,6 +11,19 @@ pub type Refusal = past_the_end | all_spoken | too_short(shortest: Int)
 
 // Returns the number of copies of each frame.
 pub fn plan(frames: [Frame], layer_count: Size, request: Request) -> List<Int> {
+  claim if succeeds {
+    request.end <= frames.size
+      and result.size == frames.size
+      and result.sum() == frames.size - (request.end - request.start) + request.length
+  }
+
+  claim if succeeds {
+    every at, count in result {
+      count >= 0
+        and (count == 1 or (request.start <= at < request.end and frames[at].sound is none))
+    }
+  }
+
   if request.end > frames.size { fail Refusal.past_the_end }
   is_free = List.filled_by(
     frames.size,
@@ -27,6 +41,15 @@ pub fn plan(frames: [Frame], layer_count: Size, request: Request) -> List<Int> {
 
 // Every free frame gets an equal share, so holds keep their proportions.
 fn lengthen(is_free: [Bool], extra: Size) -> List<Int> {
+  claim fails == (extra > 0 and not is_free.has(true))
+  claim if succeeds {
+    result.size == is_free.size and result.sum() == is_free.size + extra
+  }
+
+  claim if succeeds {
+    every at, count in result { count == 1 or (count > 1 and is_free[at]) }
+  }
+
   if extra > 0 and not is_free.has(true) { fail Refusal.all_spoken }
   spread(extra, is_free).map(share => 1 + share)
 }
@@ -34,8 +57,16 @@ fn lengthen(is_free: [Bool], extra: Size) -> List<Int> {
 // Drops `surplus` spare frames. Those that only hold the picture go first. The others lose a
 // combination of drawings, as when two layers on twos change on alternate frames.
 fn shorten(is_spare: [Bool], is_hold: [Bool], surplus: Size) -> List<Int> {
+  require is_hold.size == is_spare.size, surplus <= is_spare.count(spare => spare)
+
+  claim result.size == is_spare.size and result.sum() == is_spare.size - surplus
+  claim every at, count in result { count == 1 or (count == 0 and is_spare[at]) }
+
   is_first_choice = List.filled_by(is_spare.size, at => is_spare[at] and is_hold[at])
   is_second_choice = List.filled_by(is_spare.size, at => is_spare[at] and not is_hold[at])
+  prove is_spare.count(spare => spare)
+    == is_first_choice.count(chosen => chosen) + is_second_choice.count(chosen => chosen)
+
   first_amount = min(surplus, is_first_choice.count(chosen => chosen))
   first_drops = spread(first_amount, is_first_choice)
   second_drops = spread(surplus - first_amount, is_second_choice)
@@ -47,6 +78,10 @@ fn shorten(is_spare: [Bool], is_hold: [Bool], surplus: Size) -> List<Int> {
 // in the speech is one too. A free frame is kept only if it's an exposure's last chance. Waiting
 // that long lets it serve as many other exposures as any frame could.
 fn spare_frames(frames: [Frame], layer_count: Size, is_free: [Bool]) -> List<Bool> {
+  require is_free.size == frames.size
+
+  claim result.size == frames.size and every at, spare in result { is_free[at] or not spare }
+
   var is_spare = List<Bool>(), exposure_starts = List.filled(layer_count + 1, 0), last_kept = -1
   for at in 0..frames.size {
     var is_kept = not is_free[at]
@@ -71,8 +106,15 @@ fn ends_exposure(frames: [Frame], column: Size, at: Size) -> Bool {
 pub fn apply(frames: [Frame], copies: [Int]) -> List<Frame> {
   require copies.size == frames.size
 
+  claim result == copied(frames, copies, frames.size)
+
   var retimed = List<Frame>()
   retimed.reserve(copies.sum())
-  for at, frame in frames { retimed.grow_by(copies[at], frame) }
+  for at, frame in frames {
+    invariant retimed == copied(frames, copies, at)
+
+    retimed.grow_by(copies[at], frame)
+  }
+
   retimed
 }
