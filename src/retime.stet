@@ -1,5 +1,6 @@
 // Makes the revised sheet, by moving all that's written on the old one to its new frames.
 import ./proofs/copies as lemmas
+import ./proofs/order { order_is_kept, order_of }
 import ./sheet { Cycle, Frame, Layer, Note, Sheet, show_the_same }
 import ./timing { Request }
 
@@ -9,6 +10,14 @@ pub fn retime(sheet: Sheet, request: Request) -> Sheet {
     result.frames.size == sheet.frames.size - (request.end - request.start) + request.length
       and result.frames[..request.start] == sheet.frames[..request.start]
       and result.frames[request.start + request.length..] == sheet.frames[request.end..]
+  }
+
+  // Each layer shows the same drawings in the same order, so none has lost all of its frames. The
+  // last column is the speech, so no pause is lost either, and none is put inside a sound.
+  claim if succeeds {
+    every column in 0..=sheet.layers.size {
+      order_of(result.frames, column) == order_of(sheet.frames, column)
+    }
   }
 
   // The spoken frames are the same ones, with the same drawings: none is added or lost.
@@ -31,6 +40,11 @@ pub fn retime(sheet: Sheet, request: Request) -> Sheet {
   proof lemmas.single_copies_change_nothing(sheet.frames, copies, request.end, copies.size)
   proof lemmas.earlier_frames_come_first(sheet.frames, copies, request.start, copies.size)
   proof lemmas.speech_is_kept(sheet.frames, copies, copies.size)
+  prove every column in 0..=sheet.layers.size {
+    order_of(frames, column) == order_of(sheet.frames, column)
+  } by {
+    order_is_kept(sheet.frames, copies, column)
+  }
 
   positions = new_positions(copies)
   var layers = List<Layer>()

@@ -1,6 +1,7 @@
 // Decides how many times each frame appears in a retimed sheet. Only whole frames are repeated or
 // dropped, so the layers and the speech can't slip against each other.
 import ./proofs/copies { copied }
+import ./proofs/order { changes_after, exposure_start, keeps_every_exposure }
 import ./sheet { Frame }
 import ./spread { spread }
 
@@ -22,6 +23,10 @@ pub fn plan(frames: [Frame], layer_count: Size, request: Request) -> List<Int> {
       count >= 0
         and (count == 1 or (request.start <= at < request.end and frames[at].sound is none))
     }
+  }
+
+  claim if succeeds {
+    every column in 0..=layer_count { keeps_every_exposure(frames, result, column) }
   }
 
   if request.end > frames.size { fail Refusal.past_the_end }
@@ -81,11 +86,28 @@ fn spare_frames(frames: [Frame], layer_count: Size, is_free: [Bool]) -> List<Boo
   require is_free.size == frames.size
 
   claim result.size == frames.size and every at, spare in result { is_free[at] or not spare }
+  claim every column in 0..=layer_count { spares_no_exposure(frames, result, column, frames.size) }
 
   var is_spare = List<Bool>(), exposure_starts = List.filled(layer_count + 1, 0), last_kept = -1
   for at in 0..frames.size {
+    invariant is_spare.size == at and exposure_starts.size == layer_count + 1
+    invariant -1 <= last_kept < at and (last_kept < 0 or not is_spare[last_kept])
+    invariant every column, start in exposure_starts { start == exposure_start(frames, column, at) }
+    invariant every column in 0..=layer_count { spares_no_exposure(frames, is_spare, column, at) }
+
     var is_kept = not is_free[at]
     for column in 0..exposure_starts.size {
+      invariant exposure_starts.size == layer_count + 1 and (is_kept or is_free[at])
+      invariant every other, start in exposure_starts {
+        start == exposure_start(frames, other, if other < column { at + 1 } else { at })
+      }
+
+      invariant every other in 0..column {
+        if changes_after(frames, other, at) {
+          is_kept or last_kept >= exposure_start(frames, other, at)
+        }
+      }
+
       if ends_exposure(frames, column, at) {
         if last_kept < exposure_starts[column] { is_kept = true }
         exposure_starts[column] = at + 1
@@ -99,7 +121,22 @@ fn spare_frames(frames: [Frame], layer_count: Size, is_free: [Bool]) -> List<Boo
   is_spare
 }
 
+// Whether each exposure that ends in the first `n` frames has a frame that isn't spare.
+spec fn spares_no_exposure(frames: [Frame], is_spare: [Bool], column: Int, n: Int) -> Bool {
+  every at in 0..n {
+    if changes_after(frames, column, at) {
+      any i in exposure_start(frames, column, at)..at + 1 {
+        0 <= i < is_spare.size and not is_spare[i]
+      }
+    }
+  }
+}
+
 fn ends_exposure(frames: [Frame], column: Size, at: Size) -> Bool {
+  require at < frames.size
+
+  claim result == changes_after(frames, column, at)
+
   at + 1 == frames.size or frames[at].cell(column) != frames[at + 1].cell(column)
 }
 
