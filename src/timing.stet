@@ -90,22 +90,17 @@ fn spare_frames(frames: [Frame], layer_count: Size, is_free: [Bool]) -> List<Boo
 
   var is_spare = List<Bool>(), exposure_starts = List.filled(layer_count + 1, 0), last_kept = -1
   for at in 0..frames.size {
-    invariant is_spare.size == at and exposure_starts.size == layer_count + 1
     invariant -1 <= last_kept < at and (last_kept < 0 or not is_spare[last_kept])
-    invariant every column, start in exposure_starts { start == exposure_start(frames, column, at) }
     invariant every column in 0..=layer_count { spares_no_exposure(frames, is_spare, column, at) }
+
+    // The list holds where each column's current exposure began.
+    invariant every column, start in exposure_starts { start == exposure_start(frames, column, at) }
 
     var is_kept = not is_free[at]
     for column in 0..exposure_starts.size {
       invariant exposure_starts.size == layer_count + 1 and (is_kept or is_free[at])
       invariant every other, start in exposure_starts {
         start == exposure_start(frames, other, if other < column { at + 1 } else { at })
-      }
-
-      invariant every other in 0..column {
-        if changes_after(frames, other, at) {
-          is_kept or last_kept >= exposure_start(frames, other, at)
-        }
       }
 
       if ends_exposure(frames, column, at) {

@@ -58,19 +58,7 @@ proof fn order_is_kept_so_far(frames: [Frame], copies: [Int], column: Int, at: I
 
   order_after_run(copied(frames, copies, at), frames[at], copies[at], column)
   order_after_frame(frames[..at], frames[at], column)
-  prove frames[..at + 1] == frames[..at] + [frames[at]]
-  prove copied(frames, copies, at + 1)
-    == copied(frames, copies, at) + run_of(frames[at], copies[at])
-  prove has_kept_a_frame(frames, copies, column, at)
-    == (copies[at] > 0
-      or (not changes_after(frames, column, at - 1)
-        and has_kept_a_frame(frames, copies, column, at - 1)))
-  if at > 0 {
-    order_is_kept_so_far(frames, copies, column, at - 1)
-    order_after_frame(frames[..at - 1], frames[at - 1], column)
-    prove frames[..at] == frames[..at - 1] + [frames[at - 1]]
-    prove order_of(frames[..at], column).last() == some(shown_in(frames[at - 1], column))
-  }
+  if at > 0 { order_is_kept_so_far(frames, copies, column, at - 1) }
 }
 
 spec fn followed_by(order: [Text?], next: Text?) -> [Text?] {
@@ -93,6 +81,5 @@ proof fn order_after_run(frames: [Frame], frame: Frame, count: Int, column: Int)
   if count > 0 {
     order_after_run(frames, frame, count - 1, column)
     order_after_frame(frames + run_of(frame, count - 1), frame, column)
-    prove frames + run_of(frame, count) == frames + run_of(frame, count - 1) + [frame]
   }
 }
