@@ -21,7 +21,7 @@ data Retiming {
   out: cli.File?,    // save the revised sheet here, in place of printing it
 } where from <= (to else from), "--from is after --to"
 
-type Frames = Size where it >= 1, "must be at least 1"
+type Frames = Int where 1 <= it <= Size.largest(), "must be at least 1, and not too large"
 
 Command is cli.Cli
 

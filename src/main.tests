@@ -118,6 +118,14 @@ test "a wrong command line is rejected" with scenarios {
   })
 }
 
+test "a number that's out of range is explained" with scenarios {
+  length = each("0", "-1", "9223372036854775807")
+  with_tool(() => {
+    expect run_command("retime shot --length {length}")
+      == failure(2, "--length: must be at least 1, and not too large (see --help)")
+  })
+}
+
 test "the original is never replaced, and a failed save is reported" with scenarios {
   with_tool(() => {
     expect run_command("retime shot --length 4 -o ./shot")
