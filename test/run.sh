@@ -23,6 +23,18 @@ printf 'frame  A  speech\n    1  a  .\n    2  a  ba\n' > expected
 expect_exit 0 "$PROGRAM" expand shot
 diff expected out
 
+expect_exit 0 "$PROGRAM" retime shot --length 3 -o revised
+printf 'frame  A  speech\n    1  a  .\n    2  |  .\n    3  |  ba\n' > expected
+diff expected revised
+
+expect_exit 1 "$PROGRAM" retime shot --length 1 -o revised
+expect_text err 'need at least 2 frames'
+diff expected revised
+
+ln -s shot link
+expect_exit 2 "$PROGRAM" retime shot --length 3 -o link
+expect_text err 'being read'
+
 expect_exit 2 "$PROGRAM" expand missing
 expect_text err 'no such file or folder'
 
