@@ -20,3 +20,17 @@
 5. I'm refused only when no way of repeating or dropping frames would keep these rules.
 6. A sheet means what I wrote: a mistake in it is reported with its line, and is never guessed at.
 7. The revised sheet reads back as exactly the retimed frames, with all of my notes.
+
+## Other rules
+- A drawing that's named again on the next frame is a hold, and is written back as a stroke. A sound
+  that's named again is said again.
+- A gap in a layer and a pause in the speech each keep at least one frame, as a drawing does.
+- A drawing that's held across the edge of the passage may keep its frame outside it.
+- A passage can't be cut to no frames.
+- A note stays with its frame's first copy, or moves to the next frame if its own is dropped. Blank
+  lines are kept too, but the columns are lined up afresh.
+- `-o` may replace any file except the sheet that's named as the input.
+- A stroke below a dot keeps a layer empty. In the speech column it's a mistake.
+- A bracket needs no colons after it. Brackets don't nest.
+- `frame` and `speech` may be in either case. Other names are compared exactly.
+- A control character other than a tab is a mistake, even in a note.
