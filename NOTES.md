@@ -10,6 +10,8 @@
   never slips off the cup that's drawn on another layer.
 - **May a cycle be shortened by leaving out a turn?** Taken as no. Each time that a drawing comes
   round counts as a drawing that has to keep a frame.
+- **Is there a longest shot?** The spec gives none, so none is set. A mistyped `--length` in the tens
+  of millions takes gigabytes of memory, where a limit would refuse it at once.
 
 ## Rules that must always hold
 1. A retimed passage has exactly the number of frames that I asked for, or I'm refused and nothing
