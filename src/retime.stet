@@ -1,5 +1,5 @@
 // Makes the revised sheet, by moving all that's written on the old one to its new frames.
-import ./proofs/copies as lemmas
+import ./proofs/copies as lemmas { copied }
 import ./proofs/order { order_is_kept, order_of }
 import ./sheet { Cycle, Frame, Layer, Note, Sheet, show_the_same }
 import ./timing { Request }
@@ -26,6 +26,25 @@ pub fn retime(sheet: Sheet, request: Request) -> Sheet {
       == sheet.frames.filter(frame => frame.sound is not none)
   }
 
+  // The layers are retimed together. Each old frame appears whole, some number of times, in its
+  // turn.
+  claim if succeeds {
+    any copies: [Int] {
+      copies.size == sheet.frames.size
+        and result.frames == copied(sheet.frames, copies, copies.size)
+    }
+  }
+
+  // So no frame shows drawings together that the animator never put together.
+  claim if succeeds {
+    every frame in result.frames { sheet.frames.has(frame) }
+  }
+
+  // The layers keep their names, and their order from back to front.
+  claim if succeeds {
+    result.layers.map(layer => layer.name) == sheet.layers.map(layer => layer.name)
+  }
+
   // A passage that has a silent frame can always be lengthened.
   claim if request.end <= sheet.frames.size
       and request.length >= request.end - request.start
@@ -39,6 +58,7 @@ pub fn retime(sheet: Sheet, request: Request) -> Sheet {
   proof lemmas.single_copies_change_nothing(sheet.frames, copies, 0, request.start)
   proof lemmas.single_copies_change_nothing(sheet.frames, copies, request.end, copies.size)
   proof lemmas.earlier_frames_come_first(sheet.frames, copies, request.start, copies.size)
+  proof lemmas.no_frame_is_invented(sheet.frames, copies, copies.size)
   proof lemmas.speech_is_kept(sheet.frames, copies, copies.size)
   prove every column in 0..=sheet.layers.size {
     order_of(frames, column) == order_of(sheet.frames, column)

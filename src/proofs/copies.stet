@@ -47,3 +47,9 @@ pub proof fn speech_is_kept(frames: [Frame], copies: [Int], n: Int) {
 
   if n > 0 { speech_is_kept(frames, copies, n - 1) }
 }
+
+pub proof fn no_frame_is_invented(frames: [Frame], copies: [Int], n: Int) {
+  claim every frame in copied(frames, copies, n) { frames.has(frame) }
+
+  if n > 0 { no_frame_is_invented(frames, copies, n - 1) }
+}
