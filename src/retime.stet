@@ -2,7 +2,7 @@
 import ./proofs/copies as lemmas { copied }
 import ./proofs/order { order_is_kept, order_of }
 import ./sheet { Cycle, Frame, Layer, Note, Sheet, show_the_same }
-import ./timing { Request }
+import ./timing { Refusal, Request, is_valid_plan, passage_length }
 
 pub fn retime(sheet: Sheet, request: Request) -> Sheet {
   // The passage has exactly the requested length, between frames that haven't changed.
@@ -30,7 +30,8 @@ pub fn retime(sheet: Sheet, request: Request) -> Sheet {
   // turn.
   claim if succeeds {
     any copies: [Int] {
-      copies.size == sheet.frames.size
+      is_valid_plan(sheet.frames, sheet.layers.size, request, copies)
+        and passage_length(request, copies) == request.length
         and result.frames == copied(sheet.frames, copies, copies.size)
     }
   }
@@ -50,6 +51,19 @@ pub fn retime(sheet: Sheet, request: Request) -> Sheet {
       and request.length >= request.end - request.start
       and any at in request.start..request.end { sheet.frames[at].sound is none } {
     succeeds
+  }
+
+  // A passage that's on the sheet is refused only if no plan that keeps the rules has that length.
+  claim if fails and request.end <= sheet.frames.size {
+    not any copies: [Int] {
+      is_valid_plan(sheet.frames, sheet.layers.size, request, copies)
+        and passage_length(request, copies) == request.length
+    }
+  }
+
+  // The length that a refusal offers is the least that any such plan has.
+  claim if fails Refusal.too_short(shortest) {
+    timing.is_shortest(sheet.frames, sheet.layers.size, request, shortest)
   }
 
   copies = timing.plan(sheet.frames, sheet.layers.size, request)

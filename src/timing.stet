@@ -1,7 +1,11 @@
 // Decides how many times each frame appears in a retimed sheet. Only whole frames are repeated or
 // dropped, so the layers and the speech can't slip against each other.
 import ./proofs/copies { copied }
-import ./proofs/order { changes_after, exposure_start, keeps_every_exposure }
+import ./proofs/order {
+  changes_after, exposure_start, keeps_every_exposure, order_is_kept, order_needs_every_exposure,
+  order_of,
+}
+import ./proofs/shortest { is_last_chance, keeps_only_last_chances, no_plan_drops_more }
 import ./sheet { Frame }
 import ./spread { spread }
 
@@ -9,6 +13,42 @@ import ./spread { spread }
 pub data Request { start: Size, end: Size, length: Size } where start < end and length >= 1
 
 pub type Refusal = past_the_end | all_spoken | too_short(shortest: Int)
+
+// Whether making `copies[at]` copies of each frame would keep the rules, at whatever length. Only
+// the passage's silent frames are repeated or dropped, and each column keeps its order.
+pub spec fn is_valid_plan(
+  frames: [Frame],
+  layer_count: Int,
+  request: Request,
+  copies: [Int],
+) -> Bool {
+  opaque
+  copies.size == frames.size
+    and every at, count in copies {
+      count == 1 or (count >= 0 and request.start <= at < request.end and frames[at].sound is none)
+    }
+    and every column in 0..=layer_count {
+      order_of(copied(frames, copies, frames.size), column) == order_of(frames, column)
+    }
+}
+
+// How long the passage lasts, given that each frame outside it has one copy.
+pub spec fn passage_length(request: Request, copies: [Int]) -> Int {
+  copies.sum() - copies.size + (request.end - request.start)
+}
+
+// Whether some valid plan gives the passage this length, and none gives it less.
+pub spec fn is_shortest(frames: [Frame], layer_count: Int, request: Request, length: Int) -> Bool {
+  (any copies: [Int] {
+    is_valid_plan(frames, layer_count, request, copies)
+      and passage_length(request, copies) == length
+  })
+    and every copies: [Int] {
+      if is_valid_plan(frames, layer_count, request, copies) {
+        passage_length(request, copies) >= length
+      }
+    }
+}
 
 // Returns the number of copies of each frame.
 pub fn plan(frames: [Frame], layer_count: Size, request: Request) -> List<Int> {
@@ -29,6 +69,17 @@ pub fn plan(frames: [Frame], layer_count: Size, request: Request) -> List<Int> {
     every column in 0..=layer_count { keeps_every_exposure(frames, result, column) }
   }
 
+  // Each refusal is true. No plan that keeps the rules could have met the request.
+  claim (fails Refusal.past_the_end) == (request.end > frames.size)
+  claim if fails Refusal.all_spoken {
+    request.length > request.end - request.start
+      and every frame in frames[request.start..request.end] { frame.sound is not none }
+  }
+
+  claim if fails Refusal.too_short(shortest) {
+    request.length < shortest and is_shortest(frames, layer_count, request, shortest)
+  }
+
   if request.end > frames.size { fail Refusal.past_the_end }
   is_free = List.filled_by(
     frames.size,
@@ -39,6 +90,7 @@ pub fn plan(frames: [Frame], layer_count: Size, request: Request) -> List<Int> {
 
   is_spare = spare_frames(frames, layer_count, is_free)
   shortest = size - is_spare.count(spare => spare)
+  proof no_plan_is_shorter(frames, layer_count, request, is_free, is_spare, shortest)
   if request.length < shortest { fail Refusal.too_short(shortest) }
   is_hold = List.filled_by(frames.size, at => at + 1 < request.end and frames[at] == frames[at + 1])
   shorten(is_spare, is_hold, size - request.length)
@@ -87,11 +139,14 @@ fn spare_frames(frames: [Frame], layer_count: Size, is_free: [Bool]) -> List<Boo
 
   claim result.size == frames.size and every at, spare in result { is_free[at] or not spare }
   claim every column in 0..=layer_count { spares_no_exposure(frames, result, column, frames.size) }
+  claim keeps_only_last_chances(frames, layer_count, is_free, result)
 
   var is_spare = List<Bool>(), exposure_starts = List.filled(layer_count + 1, 0), last_kept = -1
   for at in 0..frames.size {
     invariant -1 <= last_kept < at and (last_kept < 0 or not is_spare[last_kept])
     invariant every column in 0..=layer_count { spares_no_exposure(frames, is_spare, column, at) }
+    invariant every i in last_kept + 1..at { is_spare[i] }
+    invariant keeps_only_last_chances(frames, layer_count, is_free, is_spare)
 
     // The list holds where each column's current exposure began.
     invariant every column, start in exposure_starts { start == exposure_start(frames, column, at) }
@@ -99,6 +154,10 @@ fn spare_frames(frames: [Frame], layer_count: Size, is_free: [Bool]) -> List<Boo
     var is_kept = not is_free[at]
     for column in 0..exposure_starts.size {
       invariant exposure_starts.size == layer_count + 1 and (is_kept or is_free[at])
+      invariant if is_kept and is_free[at] {
+        any other in 0..column { is_last_chance(frames, is_spare, other, at) }
+      }
+
       invariant every other, start in exposure_starts {
         start == exposure_start(frames, other, if other < column { at + 1 } else { at })
       }
@@ -125,6 +184,56 @@ spec fn spares_no_exposure(frames: [Frame], is_spare: [Bool], column: Int, n: In
       }
     }
   }
+}
+
+// Dropping all the frames that `spare_frames` finds gives the shortest passage that there is.
+proof fn no_plan_is_shorter(
+  frames: [Frame],
+  layer_count: Int,
+  request: Request,
+  is_free: [Bool],
+  is_spare: [Bool],
+  shortest: Int,
+) {
+  require layer_count >= 0,
+    frames.size <= 1 << 48,
+    is_free.size == frames.size,
+    is_spare.size == frames.size
+  require every at, free in is_free {
+    free == (request.start <= at < request.end and frames[at].sound is none)
+  }
+
+  require every at, spare in is_spare { is_free[at] or not spare }
+  require every column in 0..=layer_count {
+    spares_no_exposure(frames, is_spare, column, frames.size)
+  }
+
+  require keeps_only_last_chances(frames, layer_count, is_free, is_spare)
+  require shortest == request.end - request.start - is_spare.count(spare => spare)
+  claim is_shortest(frames, layer_count, request, shortest)
+
+  prove every copies: [Int] {
+    if is_valid_plan(frames, layer_count, request, copies) {
+      passage_length(request, copies) >= shortest
+    }
+  } by {
+    prove every column in 0..=layer_count { keeps_every_exposure(frames, copies, column) } by {
+      order_needs_every_exposure(frames, copies, column)
+    }
+
+    no_plan_drops_more(frames, layer_count, is_free, is_spare, copies, frames.size)
+  }
+
+  // Dropping every spare frame is a valid plan, and it has that length.
+  spec tightest = is_spare.map(spare => if spare { 0 } else { 1 })
+  prove every column in 0..=layer_count {
+    order_of(copied(frames, tightest, frames.size), column) == order_of(frames, column)
+  } by {
+    order_is_kept(frames, tightest, column)
+  }
+
+  prove is_valid_plan(frames, layer_count, request, tightest)
+    and passage_length(request, tightest) == shortest
 }
 
 fn ends_exposure(frames: [Frame], column: Size, at: Size) -> Bool {

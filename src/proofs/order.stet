@@ -83,3 +83,40 @@ proof fn order_after_run(frames: [Frame], frame: Frame, count: Int, column: Int)
     order_after_frame(frames + run_of(frame, count - 1), frame, column)
   }
 }
+
+// The converse of `order_is_kept`: a plan that loses an exposure leaves a shorter order.
+pub proof fn order_needs_every_exposure(frames: [Frame], copies: [Int], column: Int) {
+  require copies.size == frames.size
+  require order_of(copied(frames, copies, frames.size), column) == order_of(frames, column)
+  claim keeps_every_exposure(frames, copies, column)
+
+  if frames.size > 0 { lost_exposures_show(frames, copies, column, frames.size - 1) }
+}
+
+spec fn has_lost_an_exposure(frames: [Frame], copies: [Int], column: Int, n: Int) -> Bool {
+  any at in 0..n {
+    changes_after(frames, column, at) and not has_kept_a_frame(frames, copies, column, at)
+  }
+}
+
+// Partway through, the new order falls short by one for the exposure that's going on, if that has
+// no frame yet, and by at least one more if an earlier one was lost.
+proof fn lost_exposures_show(frames: [Frame], copies: [Int], column: Int, at: Int) {
+  require 0 <= at < frames.size, copies.size == frames.size
+
+  spec order = order_of(copied(frames, copies, at + 1), column)
+  spec has_a_frame = has_kept_a_frame(frames, copies, column, at)
+  claim if has_a_frame {
+    order.size > 0 and order[order.size - 1] == shown_in(frames[at], column)
+  }
+
+  claim order.size + Int(not has_a_frame) + Int(has_lost_an_exposure(frames, copies, column, at))
+    <= order_of(frames[..at + 1], column).size
+
+  order_after_run(copied(frames, copies, at), frames[at], copies[at], column)
+  order_after_frame(frames[..at], frames[at], column)
+  if at > 0 {
+    order_after_frame(frames[..at - 1], frames[at - 1], column)
+    lost_exposures_show(frames, copies, column, at - 1)
+  }
+}
