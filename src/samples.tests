@@ -1,6 +1,6 @@
 // Builds sheets for the other tests.
 import ./reader
-import ./sheet { Sheet }
+import ./sheet { Frame, Layer, Sheet }
 
 // There are few names, so that a drawing often comes back.
 pub table Mark | cell: Str {
@@ -66,3 +66,55 @@ pub fn sheet_of(columns: [Str]) -> Sheet {
 
   reader.parse(text)
 }
+
+// What happens on a frame of a Shot. Holds and silence are common, since they can be retimed.
+pub type Beat =
+  | hold  // A sound that's going on is held too.
+  | pause
+  | draw(Drawn)  // A sound that's going on is held too.
+  | say(Sound)
+  | draw_and_say(Drawn, Sound?)
+
+// The layers that move on to their next drawing, with a bit for each.
+pub type Drawn = Int where 1 <= it <= 15
+pub type Sound = ba | wo
+pub type LayerCount = Int where 1 <= it <= 4
+
+// A sheet that's made as frames, without the reader.
+pub data Shot { layer_count: LayerCount, beats: List<Beat> } where beats.size >= 1
+
+pub fn Shot.sheet(self) -> Sheet {
+  var frames = List<Frame>()
+  var frame = Frame { stack: List.filled_by(@layer_count, _ => next_drawing(none)) }
+  for beat in @beats {
+    frame.is_sound_held = frame.sound is not none
+    if beat is :draw(drawn) | :draw_and_say(drawn, _) {
+      for layer in 0..@layer_count {
+        if ((drawn >> layer) & 1) == 1 { frame.stack[layer] = next_drawing(frame.stack[layer]) }
+      }
+    }
+
+    match beat {
+      :hold | :draw(_) => {}
+      :pause | :draw_and_say(_, none) => frame = Frame { stack: frame.stack }
+      :say(sound) | :draw_and_say(_, some(sound)) => frame = Frame {
+        stack: frame.stack,
+        sound: sound.name,
+      }
+    }
+
+    frames.push(frame)
+  }
+
+  Sheet {
+    layers: List.filled_by(@layer_count, layer => Layer { name: "L{layer + 1}" }),
+    frames,
+    notes: [],
+  }
+}
+
+// Each layer goes round two drawings and a gap, so that a drawing often comes back.
+fn next_drawing(drawing: Text?) -> Text? {
+  if drawing is none { "a" } else if drawing == "a" { "b" } else { none }
+}
+

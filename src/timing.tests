@@ -1,4 +1,4 @@
-import ./samples { sheet_of }
+import ./samples { Shot, sheet_of }
 
 // Retimes frames `from` to `to`, counted from 1, and returns the columns, as in "a a b / . ba .".
 fn retimed(columns: [Str], from: Size, to: Size, length: Size) -> Text {
@@ -63,17 +63,18 @@ test "a drawing that's held across the passage's edge needs no frame inside it" 
   expect retimed(["a | b c |", ". . . . ."], 2, 4, 1) == "a b c / . . ."
 }
 
-// The rest of this file checks the plan against a search of every way to drop frames.
+// The rest of this file checks the plan against a search of every way to drop frames. It states the
+// rules apart from the claims, so it would notice a slip in those too.
 
 // What each column shows in turn, read from the fields so as to share nothing with the code.
 fn orders(frames: [Frame]) -> List<List<Text?>> {
-  var columns = [
-    frames.map(frame => frame.stack[0]),
-    frames.map(frame => frame.stack[1]),
-    frames.map(frame => frame.sound),
-  ]
+  var columns: List<List<Text?>> = [frames.map(frame => frame.sound)]
+  if frames.first() is some(first) {
+    for layer in 0..first.stack.size { columns.push(frames.map(frame => frame.stack[layer])) }
+  }
+
   for edit column in columns { column.dedup() }
-  copy columns[..]
+  columns
 }
 
 fn keeps_the_rules(before: [Frame], after: [Frame], start: Int, end: Int) -> Bool {
@@ -101,35 +102,13 @@ fn shortest_by_search(frames: [Frame], start: Int, end: Int) -> Int {
   shortest
 }
 
-// Holds and silence are common here, since they're what can be retimed.
-type Change = nothing | back | front | both | speech
-type Changes = List<Change> where 1 <= it.size <= 8
-
-fn frames_from(changes: [Change]) -> List<Frame> {
-  var frames = List<Frame>(), frame = Frame { stack: ["a", none] }
-  for change in changes {
-    if change is :back | :both {
-      frame.stack[0] = if frame.stack[0] == "a" { "b" } else { "a" }
-    }
-
-    if change is :front | :both {
-      frame.stack[1] = if frame.stack[1] is none { "p" } else { none }
-    }
-
-    if change is :speech {
-      frame.sound = if frame.sound is none { "ba" } else { none }
-    }
-
-    frames.push(frame)
-  }
-
-  frames
-}
+type ShortShot = Shot where it.beats.size <= 10
 
 test "a request is met within the rules, or refused because nothing could meet it" (
-  changes: Changes,
+  shot: ShortShot,
 ) {
-  frames = frames_from(changes)
+  sheet = shot.sheet()
+  frames = sheet.frames
   for start in 0..frames.size {
     for end in start + 1..=frames.size {
       shortest = shortest_by_search(frames, start, end)
@@ -137,11 +116,11 @@ test "a request is met within the rules, or refused because nothing could meet i
       for length in 1..=end - start + 3 {
         request = Request { start, end, length }
         if length < shortest {
-          expect plan(frames, 2, request) fails Refusal.too_short(shortest)
+          expect plan(frames, sheet.layers.size, request) fails Refusal.too_short(shortest)
         } else if length > end - start and is_all_spoken {
-          expect plan(frames, 2, request) fails Refusal.all_spoken
+          expect plan(frames, sheet.layers.size, request) fails Refusal.all_spoken
         } else {
-          after = apply(frames, plan(frames, 2, request))
+          after = apply(frames, plan(frames, sheet.layers.size, request))
           expect after.size == frames.size - (end - start) + length
           expect keeps_the_rules(frames, after, start, end)
         }
