@@ -1,3 +1,6 @@
+import ./model
+import ./samples { Sample }
+
 // Returns what one layer shows on each frame, such as "A A . B".
 fn shown(text: Str, layer: Int = 0) -> Text {
   parse(text).frames.map(frame => frame.stack[layer] else ".").join(" ")
@@ -91,4 +94,56 @@ test "a mistake in a cycle is reported with its line" {
   expect mistake_in(one_layer("[a ]")) == (3, :lone_bracket)
   expect mistake_in(one_layer("[[a b]]")) == (2, :bad_name("[a"))
   expect mistake_in("frame A speech\n1 a [ba") == (2, :bad_name("[ba"))
+}
+
+// The rest of this file checks the reader against a plain reading of README.md.
+
+fn expect_as_in_the_model(text: Str) {
+  expect mistake_in(text).map(mistake => mistake.0) == model.line_of_mistake(text)
+  if model.line_of_mistake(text) is none { expect parse(text).frames == model.frames_of(text) }
+}
+
+test "a drawn sheet means what README.md says" (sample: Sample) {
+  expect parse(sample.text()).frames == model.frames_of(sample.text())
+}
+
+// Each "x" stands for a name that's used on no other row.
+const cell_forms: List<Text> = ["x", ".", "|", ":", "[x", "[|", "x]", "|]", "[x]"]
+
+// Calls `check` with every column of up to `height` cells that begins with `above`.
+fn for_each_column(above: [Text], height: Int, check: fn([Text])) {
+  if above.size > 0 { check(above) }
+  if above.size == height { return }
+  for form in cell_forms {
+    for_each_column(copy above + [form.replace("x", "x{above.size}")], height, check)
+  }
+}
+
+test "every short layer is read as README.md says, or refused at the right line" {
+  for_each_column([], 5, cells => expect_as_in_the_model(one_layer(cells.join(" "))))
+}
+
+test "every short speech column is read as README.md says, or refused at the right line" {
+  for_each_column([], 3, cells => {
+    var text = "frame A speech\n"
+    for at, cell in cells { text.add("{at + 1} a {cell}\n") }
+    expect_as_in_the_model(text)
+  })
+}
+
+test "a sheet with a slip of the pen is read as it stands, or refused at the right line" (
+  sample: Sample,
+  row: u8,
+) {
+  lines = sample.text().lines().map(line => Text(line))
+  number = "{Int(row) % sample.sheet().frames.size + 1} "
+  at = lines.find_where(line => line.starts_with(number)) else panic("no such row")
+  for column in 1..=3 {
+    for form in cell_forms {
+      var slipped = copy lines, words = lines[at].words().map(word => Text(word))
+      words[column] = form
+      slipped[at] = words.join(" ")
+      expect_as_in_the_model(slipped.join("\n"))
+    }
+  }
 }

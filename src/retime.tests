@@ -1,3 +1,4 @@
+import ./model
 import ./reader
 import ./samples { Sample, sheet_of }
 import ./writer
@@ -45,6 +46,8 @@ test "a revised sheet reads back as the retimed frames, with every note" (
     text = writer.shorthand(revised)
     expect reader.parse(text).frames == revised.frames
       and reader.parse(text).layers == revised.layers
+    expect model.line_of_mistake(text) is none
+    expect model.frames_of(text) == revised.frames
     for note in sheet.notes {
       expect text.contains("{note.text}\n") or text.contains("{note.text} ")
     }

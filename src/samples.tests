@@ -38,7 +38,9 @@ pub fn Sample.text(self) -> Text {
 pub fn Sample.sheet(self) -> Sheet { reader.parse(@text()) }
 
 fn cells_of(passages: [Passage]) -> List<Text> {
-  var cells: List<Text> = ["a"]
+  // A stroke can't come first.
+  var cells = List<Text>()
+  if passages.is_empty() or passages[0].first == :stroke { cells.push("a") }
   for passage in passages {
     start = cells.size
     cells.push(passage.first.cell)
@@ -117,4 +119,3 @@ pub fn Shot.sheet(self) -> Sheet {
 fn next_drawing(drawing: Text?) -> Text? {
   if drawing is none { "a" } else if drawing == "a" { "b" } else { none }
 }
-

@@ -1,3 +1,4 @@
+import ./model
 import ./reader
 import ./samples { Sample }
 
@@ -26,4 +27,19 @@ test "a drawing that's named again is written as a hold" {
 
 test "any sheet reads back the same" (sample: Sample) {
   expect reader.parse(shorthand(sample.sheet())) == sample.sheet()
+}
+
+test "what's written means the same in a plain reading of README.md" (sample: Sample) {
+  text = shorthand(sample.sheet())
+  expect model.line_of_mistake(text) is none
+  expect model.frames_of(text) == model.frames_of(sample.text())
+}
+
+test "the expanded table names every drawing and sound, with no shorthand" (sample: Sample) {
+  var rows: List<Text> = ["frame Back Front speech"]
+  for at, frame in model.frames_of(sample.text()) {
+    rows.push("{at + 1} {frame.stack[0] else "."} {frame.stack[1] else "."} {frame.sound else "."}")
+  }
+
+  expect expanded(sample.sheet()).lines().map(line => line.words().list().join(" ")) == rows
 }
