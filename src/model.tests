@@ -1,7 +1,7 @@
 // A slow, plain reading of a sheet, written from README.md. It shares no code with the reader or
 // the writer, so it can judge both. It finds each cell's meaning by looking up its column, as a
 // person would. It expects the heading, the frame numbers and the names to be in order.
-import ./sheet { Frame }
+import ./sheet { Frame, Note }
 
 data Row { line_number: Int, cells: List<Text> }
 
@@ -79,4 +79,24 @@ pub fn line_of_mistake(text: Str) -> Int? {
 
   unclosed = try layers.first_where(cells => open_brackets(cells) > 0)
   rows[try unclosed.find_last_where(cell => cell.starts_with("["))].line_number
+}
+
+// The notes and blank lines, from the top down. Notes that share a line are listed one by one.
+pub fn notes_of(text: Str) -> List<Note> {
+  var notes = List<Note>(), row = 0
+  for line in text.lines() {
+    (cells, comment) = line.cut('#')
+    is_beside = not cells.is_blank()
+    if comment is some(comments) {
+      for part in comments.split('#') {
+        notes.push(Note { row, is_beside, text: "#{part.trim_end()}" })
+      }
+    } else if not is_beside {
+      notes.push(Note { row, is_beside, text: "" })
+    }
+
+    if is_beside { row += 1 }
+  }
+
+  notes
 }

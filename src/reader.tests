@@ -140,7 +140,7 @@ test "a sheet with a slip of the pen is read as it stands, or refused at the rig
   at = lines.find_where(line => line.starts_with(number)) else panic("no such row")
   for column in 1..=3 {
     for form in cell_forms {
-      var slipped = copy lines, words = lines[at].words().map(word => Text(word))
+      var slipped = copy lines, words = lines[at].cut('#').0.words().map(word => Text(word))
       words[column] = form
       slipped[at] = words.join(" ")
       expect_as_in_the_model(slipped.join("\n"))

@@ -27,12 +27,13 @@ pub fn retime(sheet: Sheet, request: Request) -> Sheet {
   }
 
   // The layers are retimed together. Each old frame appears whole, some number of times, in its
-  // turn.
+  // turn, and its notes go with it.
   claim if succeeds {
     any copies: [Int] {
       is_valid_plan(sheet.frames, sheet.layers.size, request, copies)
         and passage_length(request, copies) == request.length
         and result.frames == copied(sheet.frames, copies, copies.size)
+        and notes_follow(sheet.notes, copies, result.notes)
     }
   }
 
@@ -90,9 +91,23 @@ pub fn retime(sheet: Sheet, request: Request) -> Sheet {
   Sheet { layers, frames, notes: sheet.notes.map(note => moved_note(note, positions)) }
 }
 
+// Whether the notes are the same ones, each on the row after all the copies of the frames above it.
+// That's its own frame's first copy, or the next frame if its own was dropped.
+spec fn notes_follow(notes: [Note], copies: [Int], moved: [Note]) -> Bool {
+  moved.size == notes.size and every at, note in notes {
+    moved[at].text == note.text
+      and moved[at].is_beside == note.is_beside
+      and note.row <= copies.size + 1
+      and moved[at].row == if note.row == 0 { 0 } else { copies[..note.row - 1].sum() + 1 }
+  }
+}
+
 // Returns where each old frame begins in the revised sheet, and then where that sheet ends. A
 // dropped frame has the position of the next one that's kept.
 fn new_positions(copies: [Int]) -> List<Int> {
+  claim result.size == copies.size + 1
+    and every at, position in result { position == copies[..at].sum() }
+
   var positions: List<Int> = [0]
   for at, count in copies { positions.push(positions[at] + count) }
   positions

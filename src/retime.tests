@@ -1,6 +1,6 @@
 import ./model
 import ./reader
-import ./samples { Sample, sheet_of }
+import ./samples { Ends, Sample, sheet_of }
 import ./writer
 
 fn revised_text(text: Str, request: Request) -> Text {
@@ -33,14 +33,9 @@ test "a dropped frame's note moves to the next frame" {
   }) == "frame  A  speech\n    1  a  .\n    2  b  .       # end\n"
 }
 
-test "a revised sheet reads back as the retimed frames, with every note" (
-  sample: Sample,
-  first: u8,
-  last: u8,
-) {
+test "a revised sheet reads back as the retimed frames" (sample: Sample, ends: Ends) {
   sheet = sample.sheet()
-  start = Int(first) % sheet.frames.size
-  end = sheet.frames.size - Int(last) % (sheet.frames.size - start)
+  (start, end) = ends.within(sheet.frames.size)
   for length in 1..=2 * (end - start) {
     revised = retime(sheet, Request { start, end, length }) catch _ { continue }
     text = writer.shorthand(revised)
@@ -48,9 +43,33 @@ test "a revised sheet reads back as the retimed frames, with every note" (
       and reader.parse(text).layers == revised.layers
     expect model.line_of_mistake(text) is none
     expect model.frames_of(text) == revised.frames
-    for note in sheet.notes {
-      expect text.contains("{note.text}\n") or text.contains("{note.text} ")
-    }
+  }
+}
+
+// Returns the old row that each new row is a copy of, from the heading to the foot.
+fn old_rows(copies: [Int]) -> List<Int> {
+  var rows: List<Int> = [0]
+  for at, count in copies { rows.grow_by(count, at + 1) }
+  rows + [copies.size + 1]
+}
+
+test "each note is written once, at its frame's first copy or else at the next frame" (
+  sample: Sample,
+  ends: Ends,
+) {
+  sheet = sample.sheet()
+  notes = model.notes_of(sample.text())
+  (start, end) = ends.within(sheet.frames.size)
+  for length in 1..=2 * (end - start) {
+    request = Request { start, end, length }
+    rows = old_rows(timing.plan(sheet.frames, sheet.layers.size, request) catch _ { continue })
+    moved = notes.map(note => Note {
+      ..note,
+      row: rows.find_where(row => row >= note.row) else panic("the foot is below every note"),
+    })
+
+    expect model.notes_of(revised_text(sample.text(), request))
+      == moved.sorted_by(note => (note.row, note.is_beside))
   }
 }
 

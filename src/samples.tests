@@ -17,8 +17,17 @@ pub type Repeats = Int where 0 <= it <= 9
 pub type Passages = List<Passage> where it.size <= 4
 pub type Speech = List<Mark> where it.size <= 12
 
-// Any value of this makes a valid sheet.
-pub data Sample { back: Passages, front: Passages, speech: Speech }
+// What's written around a row. No two notes on a sheet are the same.
+pub table Margin | above: Str               | beside: Str {
+  both           | "# above N\n"            | " # beside N"
+  nothing        | ""                       | ""
+  only_beside    | ""                       | "# beside N"
+  blank_line     | "\n"                     | ""
+  paragraph      | "# one N\n\n  # two N\n" | ""
+}
+
+// Any value of this makes a valid sheet. Rows past the end of `margins` have both kinds of note.
+pub data Sample { back: Passages, front: Passages, speech: Speech, margins: List<Margin> }
 
 pub fn Sample.text(self) -> Text {
   back = cells_of(@back)
@@ -28,8 +37,9 @@ pub fn Sample.text(self) -> Text {
     mark = @speech.get(at) else Mark.empty
     sound = if is_silent and mark == :stroke { "." } else { mark.cell }
     is_silent = sound == "."
-    text.add("# above {at}\n{at + 1} {back.get(at) else "|"} {front.get(at) else "|"} {sound}")
-    text.add(" # beside {at}\n")
+    margin = @margins.get(at) else Margin.both
+    row = "{at + 1} {back.get(at) else "|"} {front.get(at) else "|"} {sound}"
+    text.add("{margin.above}{row}{margin.beside}\n".replace("N", "{at}"))
   }
 
   text + "# foot\n"
@@ -118,4 +128,12 @@ pub fn Shot.sheet(self) -> Sheet {
 // Each layer goes round two drawings and a gap, so that a drawing often comes back.
 fn next_drawing(drawing: Text?) -> Text? {
   if drawing is none { "a" } else if drawing == "a" { "b" } else { none }
+}
+
+// Chooses a passage of a sheet that has `size` frames. Zeros choose the whole sheet.
+pub data Ends { first: u8, last: u8 }
+
+pub fn Ends.within(self, size: Size) -> (Size, Size) {
+  start = Int(@first) % size
+  (start, size - Int(@last) % (size - start))
 }

@@ -120,7 +120,9 @@ test "a request is met within the rules, or refused because nothing could meet i
         } else if length > end - start and is_all_spoken {
           expect plan(frames, sheet.layers.size, request) fails Refusal.all_spoken
         } else {
-          after = apply(frames, plan(frames, sheet.layers.size, request))
+          copies = plan(frames, sheet.layers.size, request)
+          expect copies[frames.size - 1] > 0  // Otherwise its note would have no frame to move to.
+          after = apply(frames, copies)
           expect after.size == frames.size - (end - start) + length
           expect keeps_the_rules(frames, after, start, end)
         }
