@@ -48,10 +48,13 @@ has its number, counted from 1, and a cell for every column, with spaces or tabs
 
 Only silent frames inside the passage are repeated or dropped, and always across all layers.
 
-- **Longer:** the extra frames are spread evenly, so holds keep their proportions.
-- **Shorter:** frames come out of the holds, and most from the longest. If that isn't enough, frames
-  go whose drawings all still show on a neighboring frame. If the passage can't be made that short,
-  the refusal says how short it can be.
+- **Longer:** the extra frames are spread evenly over the silent ones, so holds keep their
+  proportions, to within a frame. The part of a hold that's under speech doesn't grow.
+- **Shorter:** frames come out of the holds, where no layer changes. Each gives in proportion to its
+  frames after the first, so the longest give most, to within a frame: odd frames are spread along
+  the passage, and one may come from a shorter hold. If that isn't enough, frames go whose drawings
+  all still show on a neighboring frame. If the passage can't be made that short, the refusal says
+  how short it can be.
 
 Later frames move, along with their speech, so the recording has to be cut at its pauses to match.
 A cycle keeps its brackets where its turns are still equal, and is written out elsewhere.

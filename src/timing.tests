@@ -1,4 +1,4 @@
-import ./samples { Shot, sheet_of }
+import ./samples { Ends, Shot, sheet_of }
 
 // Retimes frames `from` to `to`, counted from 1, and returns the columns, as in "a a b / . ba .".
 fn retimed(columns: [Str], from: Size, to: Size, length: Size) -> Text {
@@ -41,6 +41,11 @@ test "shortening takes most from the longest holds" {
   expect retimed(["a | | | | b | | c", ". . . . . . . . ."], 1, 9, 6) == "a a a b b c / . . . . . ."
 }
 
+test "an odd frame comes from the middle of the passage, though a longer hold is elsewhere" {
+  expect retimed(["a | b | | c | | |", ". . . . . . . . ."], 1, 9, 8)
+    == "a a b b c c c c / . . . . . . . ."
+}
+
 test "shortening is refused when a drawing would be lost, even one that comes back" {
   expect retimed(["a | b a", ". . . ."], 1, 4, 2) fails Refusal.too_short(3)
   expect retimed(["[a b] : :", ". . . ."], 1, 4, 2) fails Refusal.too_short(4)
@@ -61,6 +66,73 @@ test "layers that change on alternate frames can be shortened, once the plain ho
 
 test "a drawing that's held across the passage's edge needs no frame inside it" {
   expect retimed(["a | b c |", ". . . . ."], 2, 4, 1) == "a b c / . . ."
+}
+
+// A run of frames that show the same, and how long it lasts once it's retimed.
+data Hold { size: Int, silent: Int, new_size: Int }
+
+fn holds_of(frames: [Frame], copies: [Int], is_same: fn(Frame, Frame) -> Bool) -> List<Hold> {
+  var holds = List<Hold>()
+  for at, frame in frames {
+    if at == 0 or not is_same(frames[at - 1], frame) {
+      holds.push(Hold { size: 0, silent: 0, new_size: 0 })
+    }
+
+    edit hold = holds[holds.size - 1]
+    hold.size += 1
+    hold.silent += Int(frame.sound is none)
+    hold.new_size += copies[at]
+  }
+
+  holds
+}
+
+// Whether `share` is `amount * part / whole`, rounded up or down.
+fn is_fair_share(share: Int, amount: Int, part: Int, whole: Int) -> Bool {
+  (share * whole - amount * part).abs() < whole
+}
+
+test "in every layer, a hold grows in proportion to its silent frames" (shot: Shot, ends: Ends) {
+  sheet = shot.sheet()
+  (start, end) = ends.within(sheet.frames.size)
+  passage = sheet.frames[start..end]
+  silent = passage.count(frame => frame.sound is none)
+  if silent == 0 { return }
+  for extra in 0..=2 * silent + 1 {
+    copies =
+      plan(sheet.frames, sheet.layers.size, Request { start, end, length: passage.size + extra })
+    for layer in 0..sheet.layers.size {
+      for hold in holds_of(
+        passage,
+        copies[start..end],
+        (a, b) => a.stack[layer] == b.stack[layer],
+      ) {
+        expect is_fair_share(hold.new_size - hold.size, extra, hold.silent, silent)
+      }
+    }
+  }
+}
+
+test "still pictures shrink in proportion to what they can spare, before any picture is lost" (
+  shot: Shot,
+  ends: Ends,
+) {
+  sheet = shot.sheet()
+  (start, end) = ends.within(sheet.frames.size)
+  passage = sheet.frames[start..end]
+  for surplus in 1..passage.size {
+    request = Request { start, end, length: passage.size - surplus }
+    copies = plan(sheet.frames, sheet.layers.size, request) catch _ { break }
+    holds = holds_of(passage, copies[start..end], (a, b) => a.sound is none and a == b)
+    spare = holds.sum(hold => hold.size - 1)
+    for hold in holds {
+      if surplus <= spare {
+        expect is_fair_share(hold.size - hold.new_size, surplus, hold.size - 1, spare)
+      } else {
+        expect hold.new_size <= 1
+      }
+    }
+  }
 }
 
 // The rest of this file checks the plan against a search of every way to drop frames. It states the
