@@ -58,6 +58,34 @@ fn write_failure(error: io.Error) -> Failure {
 }
 
 fn run_retime(file: cli.FileOrDash, retiming: Retiming) {
+  // Nothing is written unless the request was met, and then it's the revised sheet.
+  claim before write(text, _) {
+    last retime returned revised and text == writer.shorthand(revised)
+  }
+
+  claim if succeeds { write returned _ }
+  claim never uses files except [load, io.is_same_file, write]
+
+  // A save goes ahead only once the disk has said that its target isn't the original.
+  claim before write(_, destination) {
+    if file.path() is some(source) and destination is some(saved) {
+      last io.is_same_file(source, saved) returned false
+    }
+  }
+
+  // What's retimed is the sheet that was read, and the passage and length that were asked for.
+  claim before retime(given, asked) {
+    last load returned loaded
+      and given == loaded
+      and asked.start + 1 == retiming.from
+      and asked.length == retiming.length
+      and if retiming.to is some(to) {
+        asked.end == to
+      } else {
+        asked.end == given.frames.size or retiming.from > given.frames.size
+      }
+  }
+
   sheet = load(file)
   out = retiming.out?.path()
 

@@ -2,6 +2,8 @@
 import server/scenarios {
   CommandResult, check_all_or_nothing, check_concurrent, read_file, run_command, start_command,
 }
+import ./model
+import ./samples { Ends, Sample }
 
 const greeting = """
   frame BG Ada speech
@@ -90,6 +92,31 @@ test "a passage includes both of its ends" with scenarios {
     """
   with_tool(() => {
     expect run_command("retime shot --from 2 --to 5 --length 6") == CommandResult { stdout }
+  })
+}
+
+test "the saved file keeps the rules, or the old one is left alone" (
+  sample: Sample,
+  ends: Ends,
+  choice: u8,
+) with scenarios {
+  before = model.frames_of(sample.text())
+  (start, end) = ends.within(before.size)
+  length = 1 + Int(choice) % (2 * (end - start))
+  with_tool(() => {
+    scenarios.write_file("drawn", sample.text())
+    scenarios.write_file("new", "old")
+    result = run_command("retime drawn --from {start + 1} --to {end} --length {length} -o new")
+    saved = read_file("new") else panic("the file is gone")
+    expect result.stdout == "" and read_file("drawn") == sample.text()
+    if result.exit_code != 0 {
+      expect result.exit_code == 1 and saved == "old"
+      return
+    }
+
+    after = model.frames_of(saved)
+    expect after.size == before.size - (end - start) + length
+    expect model.keeps_the_rules(before, after, start, end)
   })
 }
 

@@ -100,3 +100,24 @@ pub fn notes_of(text: Str) -> List<Note> {
 
   notes
 }
+
+// What each column shows in turn, read from the fields so as to share nothing with the code.
+fn orders(frames: [Frame]) -> List<List<Text?>> {
+  var columns: List<List<Text?>> = [frames.map(frame => frame.sound)]
+  if frames.first() is some(first) {
+    for layer in 0..first.stack.size { columns.push(frames.map(frame => frame.stack[layer])) }
+  }
+
+  for edit column in columns { column.dedup() }
+  columns
+}
+
+// Whether `after` could be `before` with the frames in `start..end` retimed, to any length.
+pub fn keeps_the_rules(before: [Frame], after: [Frame], start: Int, end: Int) -> Bool {
+  after.size >= start + before.size - end
+    and after[..start] == before[..start]
+    and after.last_items(before.size - end) == before[end..]
+    and after.filter(frame => frame.sound is not none)
+      == before.filter(frame => frame.sound is not none)
+    and orders(after) == orders(before)
+}

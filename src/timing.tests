@@ -1,3 +1,4 @@
+import ./model { keeps_the_rules }
 import ./samples { Ends, Shot, sheet_of }
 
 // Retimes frames `from` to `to`, counted from 1, and returns the columns, as in "a a b / . ba .".
@@ -137,26 +138,6 @@ test "still pictures shrink in proportion to what they can spare, before any pic
 
 // The rest of this file checks the plan against a search of every way to drop frames. It states the
 // rules apart from the claims, so it would notice a slip in those too.
-
-// What each column shows in turn, read from the fields so as to share nothing with the code.
-fn orders(frames: [Frame]) -> List<List<Text?>> {
-  var columns: List<List<Text?>> = [frames.map(frame => frame.sound)]
-  if frames.first() is some(first) {
-    for layer in 0..first.stack.size { columns.push(frames.map(frame => frame.stack[layer])) }
-  }
-
-  for edit column in columns { column.dedup() }
-  columns
-}
-
-fn keeps_the_rules(before: [Frame], after: [Frame], start: Int, end: Int) -> Bool {
-  after.size >= start + before.size - end
-    and after[..start] == before[..start]
-    and after.last_items(before.size - end) == before[end..]
-    and after.filter(frame => frame.sound is not none)
-      == before.filter(frame => frame.sound is not none)
-    and orders(after) == orders(before)
-}
 
 fn shortest_by_search(frames: [Frame], start: Int, end: Int) -> Int {
   var shortest = end - start
