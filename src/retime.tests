@@ -85,6 +85,27 @@ test "a cycle outside the passage keeps its bracket" {
   expect revised_cells("x | [a b] : y |", 6, 7, 3) == "x | [a b] : y | |"
 }
 
+test "any cycle that's wholly before or after the passage is only moved" (
+  sample: Sample,
+  ends: Ends,
+) {
+  sheet = sample.sheet()
+  (start, end) = ends.within(sheet.frames.size)
+  for length in 1..=2 * (end - start) {
+    revised = retime(sheet, Request { start, end, length }) catch _ { continue }
+    shift = length - (end - start)
+    for index, layer in sheet.layers {
+      kept = revised.layers[index].cycles
+      for cycle in layer.cycles {
+        if cycle.end <= start { expect kept.has(cycle) }
+        if cycle.start >= end {
+          expect kept.has(Cycle { ..cycle, start: cycle.start + shift, end: cycle.end + shift })
+        }
+      }
+    }
+  }
+}
+
 test "a cycle that's retimed evenly keeps its bracket" {
   expect revised_cells("[a b] : : :", 1, 5, 10) == "[a | b |] : : : : : :"
   expect revised_cells("[a | b |] : : : :", 1, 8, 4) == "[a b] : :"

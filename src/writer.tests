@@ -43,3 +43,24 @@ test "the expanded table names every drawing and sound, with no shorthand" (samp
 
   expect expanded(sample.sheet()).lines().map(line => line.words().list().join(" ")) == rows
 }
+
+// Characters that are wide, invisible, a kind of space, or that mean something in a sheet.
+const odd_characters =
+  "a1.:|[]#\"\\ \t\rọ語\u{300}\u{a0}\u{85}\u{200b}\u{200d}\u{202e}\u{2028}\u{3000}\u{feff}"
+
+test "odd names and notes are refused, or else read back the same" {
+  for first in odd_characters.chars {
+    for second in odd_characters.chars {
+      for template in [
+        "frame ? speech\n1 a .",
+        "frame A speech\n1 ? .\n2 | .",
+        "frame A speech\n1 [? .\n2 ?] .\n3 : .",
+        "frame A speech\n1 a ?\n2 a |",
+        "?\nframe A speech #?\n1 a . # ?\n#?",
+      ] {
+        sheet = reader.parse(template.replace("?", "{first}{second}")) catch _ { continue }
+        expect reader.parse(shorthand(sheet)) == sheet
+      }
+    }
+  }
+}
