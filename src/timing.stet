@@ -144,9 +144,11 @@ fn spare_frames(frames: [Frame], layer_count: Size, is_free: [Bool]) -> List<Boo
   var is_spare = List<Bool>(), exposure_starts = List.filled(layer_count + 1, 0), last_kept = -1
   for at in 0..frames.size {
     invariant -1 <= last_kept < at and (last_kept < 0 or not is_spare[last_kept])
-    invariant every column in 0..=layer_count { spares_no_exposure(frames, is_spare, column, at) }
     invariant every i in last_kept + 1..at { is_spare[i] }
+
+    // So far, enough frames have been kept, and none that didn't have to be.
     invariant keeps_only_last_chances(frames, layer_count, is_free, is_spare)
+      and every column in 0..=layer_count { spares_no_exposure(frames, is_spare, column, at) }
 
     // The list holds where each column's current exposure began.
     invariant every column, start in exposure_starts { start == exposure_start(frames, column, at) }
@@ -154,13 +156,6 @@ fn spare_frames(frames: [Frame], layer_count: Size, is_free: [Bool]) -> List<Boo
     var is_kept = not is_free[at]
     for column in 0..exposure_starts.size {
       invariant exposure_starts.size == layer_count + 1 and (is_kept or is_free[at])
-      invariant if is_kept and is_free[at] {
-        any other in 0..column { is_last_chance(frames, is_spare, other, at) }
-      }
-
-      invariant every other, start in exposure_starts {
-        start == exposure_start(frames, other, if other < column { at + 1 } else { at })
-      }
 
       if ends_exposure(frames, column, at) {
         if last_kept < exposure_starts[column] { is_kept = true }
@@ -231,9 +226,6 @@ proof fn no_plan_is_shorter(
   } by {
     order_is_kept(frames, tightest, column)
   }
-
-  prove is_valid_plan(frames, layer_count, request, tightest)
-    and passage_length(request, tightest) == shortest
 }
 
 fn ends_exposure(frames: [Frame], column: Size, at: Size) -> Bool {

@@ -115,8 +115,5 @@ proof fn lost_exposures_show(frames: [Frame], copies: [Int], column: Int, at: In
 
   order_after_run(copied(frames, copies, at), frames[at], copies[at], column)
   order_after_frame(frames[..at], frames[at], column)
-  if at > 0 {
-    order_after_frame(frames[..at - 1], frames[at - 1], column)
-    lost_exposures_show(frames, copies, column, at - 1)
-  }
+  if at > 0 { lost_exposures_show(frames, copies, column, at - 1) }
 }

@@ -49,6 +49,5 @@ pub proof fn no_plan_drops_more(
     spec start = exposure_start(frames, column, n - 1)
     no_plan_drops_more(frames, layer_count, is_free, is_spare, copies, start)
     prove copies[start..n].sum() >= 1
-    prove is_spare[start..n - 1].count(spare => spare) == n - 1 - start
   }
 }
