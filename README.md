@@ -57,7 +57,8 @@ Only silent frames inside the passage are repeated or dropped, and always across
   how short it can be.
 
 Later frames move, along with their speech, so the recording has to be cut at its pauses to match.
-A cycle keeps its brackets where its turns are still equal, and is written out elsewhere.
+A cycle keeps its brackets for the turns at its start and its end that are still equal, and is
+written out in between.
 
 ## What's proved, and what's tested
 
@@ -66,16 +67,37 @@ Proved, of the frames that any retiming produces:
 - Each layer shows the same drawings in the same order, so each keeps at least one frame.
 - The frames with speech are the same ones, with the same drawings. None is repeated or dropped, no
   pause is lost, and none is put inside a sound.
-- Lengthening a passage that has a silent frame is never refused.
+- The layers are retimed together. The new frames are the old ones, whole and in order, each some
+  number of times, so no frame mixes drawings that weren't shown together.
+- The layers keep their names. Each note keeps its text, and goes to its frame's first copy, or to
+  the next row if its frame was dropped.
+
+Proved, of refusals:
+- A passage that's on the sheet is refused only if no way of repeating or dropping its silent frames
+  would give that length and keep each layer's order and every pause. So lengthening a passage that
+  has a silent frame is never refused.
+- The length that a refusal offers is the shortest that's possible.
+
+Proved, of the `retime` command, once its options have been parsed:
+- It retimes the sheet that it read, with the passage and the length that were asked for.
+- It writes the revised sheet and no other file, and writes no sheet if the request is refused.
+- It saves only after the system has said that `-o` isn't the file that's named as the input.
+
+These proofs start from the frames that were read, and stop before the new ones are laid out as text.
+They don't rule out a panic.
 
 Checked on every run: each cycle that's written with colons matches the frames that it stands for.
 
 Only tested:
-- Reading a sheet's text into frames, writing frames and notes back as text, and the command line.
-- That shortening is refused only when no choice of frames to drop would do. This is compared with
-  a full search on small sheets.
-- That frames are spread evenly.
-- That a refusal writes nothing, and a crash leaves the output file either old or wholly new.
+- Reading a sheet's text into frames, and writing frames back as text. On generated sheets, both are
+  compared with a separate, plain reading of this page, in `src/model.tests`. So is the line of a
+  misplaced stroke, bracket or colon. Other mistakes are tested by examples.
+- That each note is read, and is written once on its row, and that the sheet's last frame is never
+  dropped, which would leave its note with no frame.
+- That holds grow and shrink in proportion, to within a frame, on generated sheets.
+- Which cycles keep their brackets.
+- Parsing the command line, the messages and the exit codes.
+- That a crash leaves the output file either old or wholly new.
 
 The sheet is held in memory. A million frames of four layers take about a second and 600 MB. A
 `--length` that's too large to allocate ends the program with code 102, before anything is written.
