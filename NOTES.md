@@ -10,9 +10,9 @@
   never slips off the cup that's drawn on another layer.
 - **May a cycle be shortened by leaving out a turn?** Taken as no. Each time that a drawing comes
   round counts as a drawing that has to keep a frame.
-- **Should an odd frame always come from the longest hold?** Taken as no. Odd frames are spread along
-  the passage, to keep its pace even, so holds of 2, 3 and 4 frames that lose one become 2, 2 and 4.
-  Taking from the longest first would put all of a small cut in the slowest part of the action.
+- **Should an odd frame always come from the longest hold?** Taken as no. Odd frames are spread
+  along the passage, to keep its pace even, so holds of 2, 3 and 4 frames that lose one become 2, 2
+  and 4. Taking from the longest first would put all of a small cut in the action's slowest part.
 - **Is there a longest shot?** The spec gives none, so none is set. A mistyped `--length` in the tens
   of millions takes gigabytes of memory, where a limit would refuse it at once.
 

@@ -80,11 +80,11 @@ Proved, of refusals:
 
 Proved, of the `retime` command, once its options have been parsed:
 - It retimes the sheet that it read, with the passage and the length that were asked for.
-- It writes the revised sheet and no other file, and writes no sheet if the request is refused.
-- It saves only after the system has said that `-o` isn't the file that's named as the input.
+- It goes on to write only if the request was met, and what it passes on is the revised sheet.
+- It saves only after the system has said that the target isn't the file that's named as the input.
 
-These proofs start from the frames that were read, and stop before the new ones are laid out as text.
-They don't rule out a panic.
+These proofs start from the frames that were read, and stop before the new ones are laid out as
+text. They don't rule out a panic.
 
 Checked on every run: each cycle that's written with colons matches the frames that it stands for.
 
@@ -97,7 +97,8 @@ Only tested:
 - That holds grow and shrink in proportion, to within a frame, on generated sheets.
 - Which cycles keep their brackets.
 - Parsing the command line, the messages and the exit codes.
-- That a crash leaves the output file either old or wholly new.
+- The writing itself: that the text reaches `-o` or standard output, that a refusal leaves both
+  alone, and that a crash leaves the output file either old or wholly new.
 
 The sheet is held in memory. A million frames of four layers take about a second and 600 MB. A
 `--length` that's too large to allocate ends the program with code 102, before anything is written.
