@@ -35,6 +35,11 @@ ln -s shot link
 expect_exit 2 "$PROGRAM" retime shot --length 3 -o link
 expect_text err 'being read'
 
+cp shot original
+expect_exit 2 "$PROGRAM" retime - --length 3 -o shot < shot
+expect_text err 'being read'
+diff original shot
+
 expect_exit 2 "$PROGRAM" expand missing
 expect_text err 'no such file or folder'
 
