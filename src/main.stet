@@ -1,7 +1,7 @@
 // The xsheet command. This is the only module that touches files and streams.
 import cli
 import io
-import system
+import system { Stdin }
 import ./reader
 import ./retime { retime }
 import ./sheet { Sheet }
@@ -70,6 +70,19 @@ fn run_retime(file: cli.FileOrDash, retiming: Retiming) {
   claim before write(_, destination) {
     if file.path() is some(source) and destination is some(saved) {
       last io.is_same_file(source, saved) returned false
+    }
+  }
+
+  // The same goes for a file that standard input comes from, which is only known until it's read.
+  claim before load(_) { file.path() is not none or Stdin.stat_file called }
+  claim before write(_, destination) {
+    if file.path() is none and destination is some(saved) {
+      any Stdin.stat_file returned input {
+        if input is :ok(source) {
+          last io.stat(saved) returned found
+            and not (found is some(target) and target.is_same_file(source))
+        }
+      }
     }
   }
 

@@ -31,14 +31,26 @@ expect_exit 1 "$PROGRAM" retime shot --length 1 -o revised
 expect_text err 'need at least 2 frames'
 diff expected revised
 
-ln -s shot link
-expect_exit 2 "$PROGRAM" retime shot --length 3 -o link
-expect_text err 'being read'
-
+# However the sheet and the output are named, the original is left alone, and a copy is replaced.
 cp shot original
-expect_exit 2 "$PROGRAM" retime - --length 3 -o shot < shot
-expect_text err 'being read'
-diff original shot
+ln -s shot link
+ln shot hard_link
+for sheet in shot link hard_link - /dev/stdin; do
+  for target in shot ./shot "$PWD/shot" link hard_link; do
+    expect_exit 2 "$PROGRAM" retime "$sheet" --length 3 -o "$target" < shot
+    expect_text err 'being read'
+    diff original shot
+  done
+
+  cp shot copy
+  expect_exit 0 "$PROGRAM" retime "$sheet" --length 3 -o copy < shot
+  diff expected copy
+done
+
+# Standard input doesn't matter when the sheet is named.
+cp shot copy
+expect_exit 0 "$PROGRAM" retime shot --length 3 -o copy < copy
+diff expected copy
 
 expect_exit 2 "$PROGRAM" expand missing
 expect_text err 'no such file or folder'
