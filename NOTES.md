@@ -34,7 +34,8 @@
 - A passage can't be cut to no frames.
 - A note stays with its frame's first copy, or moves to the next frame if its own is dropped. Blank
   lines are kept too, but the columns are lined up afresh.
-- `-o` may replace any file except the sheet that's named as the input.
+- `-o` may replace any file except the sheet that's being read, whether that's named or comes by `<`.
+  A pipe doesn't say which file is behind it, so a sheet that comes by `|` isn't protected.
 - A stroke below a dot keeps a layer empty. In the speech column it's a mistake.
 - A bracket needs no colons after it. Brackets don't nest.
 - `frame` and `speech` may be in either case. Other names are compared exactly.

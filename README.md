@@ -81,7 +81,8 @@ Proved, of refusals:
 Proved, of the `retime` command, once its options have been parsed:
 - It retimes the sheet that it read, with the passage and the length that were asked for.
 - It goes on to write only if the request was met, and what it passes on is the revised sheet.
-- It saves only after the system has said that the target isn't the file that's named as the input.
+- It saves only after the system has said that the target isn't the file that's named as the input,
+  or the one that standard input is redirected from. The file behind a pipe can't be known.
 
 These proofs start from the frames that were read, and stop before the new ones are laid out as
 text. They don't rule out a panic.

@@ -57,6 +57,12 @@ fn write_failure(error: io.Error) -> Failure {
   Failure { outcome: :write_failed, message: "can't write {error.unquoted()}" }
 }
 
+// Whether `target` is the file that's named, or else the one that standard input comes from.
+fn is_source(target: Path, file: cli.FileOrDash, input: Stdin.stat_file) -> Bool {
+  if file.path() is some(source) { return io.is_same_file(source, target) }
+  input is :ok(source) and io.stat(target) is some(found) and found.is_same_file(source)
+}
+
 fn run_retime(file: cli.FileOrDash, retiming: Retiming) {
   // Nothing is written unless the request was met, and then it's the revised sheet.
   claim before write(text, _) {
@@ -64,7 +70,7 @@ fn run_retime(file: cli.FileOrDash, retiming: Retiming) {
   }
 
   claim if succeeds { write returned _ }
-  claim never uses files except [load, io.is_same_file, write]
+  claim never uses files except [load, io.is_same_file, io.stat, write]
 
   // A save goes ahead only once the disk has said that its target isn't the original.
   claim before write(_, destination) {
@@ -99,12 +105,13 @@ fn run_retime(file: cli.FileOrDash, retiming: Retiming) {
       }
   }
 
+  input = Stdin.stat_file()
   sheet = load(file)
   out = retiming.out?.path()
 
   // Dropped frames can't be recovered, so the original is never replaced.
-  if file.path() is some(original) and out is some(target) {
-    is_same = io.is_same_file(original, target) catch e { fail write_failure(e) }
+  if out is some(target) {
+    is_same = is_source(target, file, input) catch e { fail write_failure(e) }
     if is_same {
       fail Failure { outcome: :bad_input, message: "--out is the sheet that's being read" }
     }
