@@ -69,6 +69,23 @@ test "a drawing that's held across the passage's edge needs no frame inside it" 
   expect retimed(["a | b c |", ". . . . ."], 2, 4, 1) == "a b c / . . ."
 }
 
+test "a hold across the passage's edge gives up its frame before a picture is lost" {
+  expect retimed(["a b | c |", "p | q r |", ". . . . ."], 1, 4, 3) == "a b b c / p p q r / . . . ."
+  expect retimed(["a | b c | d", "p | q | r s", ". . . . . ."], 2, 5, 3)
+    == "a b c c d / p q q r s / . . . . ."
+}
+
+test "a hold that goes on under speech gives up its frame before a picture is lost" {
+  expect retimed(["a b | c |", "p | q r |", ". . . . ba"], 1, 5, 4)
+    == "a b b c / p p q r / . . . ba"
+}
+
+test "a pause that's cut to one frame keeps a picture of its own" {
+  columns: List<Str> = ["a b | | c |", "p | q | | r", "ba . . wo . ."]
+  expect retimed(columns, 1, 6, 5) == "a b b c c / p p q q r / ba . wo . ."
+  expect retimed(columns, 1, 6, 4) == "a b b c / p p q r / ba . wo ."
+}
+
 // A run of frames that show the same, and how long it lasts once it's retimed.
 data Hold { size: Int, silent: Int, new_size: Int }
 
