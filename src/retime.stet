@@ -1,6 +1,6 @@
 // Makes the revised sheet, by moving all that's written on the old one to its new frames.
 import ./proofs/copies as lemmas { copied }
-import ./proofs/order { order_is_kept, order_of }
+import ./proofs/order { order_is_kept, order_of, pictures_of }
 import ./sheet { Cycle, Frame, Layer, Note, Sheet, show_the_same }
 import ./timing { Refusal, Request, is_valid_plan, passage_length }
 
@@ -40,6 +40,17 @@ pub fn retime(sheet: Sheet, request: Request) -> Sheet {
   // So no frame shows drawings together that the animator never put together.
   claim if succeeds {
     every frame in result.frames { sheet.frames.has(frame) }
+  }
+
+  // No picture is lost if the request can be met without losing one.
+  claim if succeeds {
+    every copies: [Int] {
+      if is_valid_plan(sheet.frames, sheet.layers.size, request, copies)
+          and passage_length(request, copies) == request.length
+          and pictures_of(copied(sheet.frames, copies, copies.size)) == pictures_of(sheet.frames) {
+        pictures_of(result.frames) == pictures_of(sheet.frames)
+      }
+    }
   }
 
   // The layers keep their names, and their order from back to front.

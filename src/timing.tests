@@ -1,5 +1,6 @@
+import random
 import ./model { keeps_the_rules }
-import ./samples { Ends, Shot, sheet_of }
+import ./samples { Beat, Ends, Shot, Sound, sheet_of }
 
 // Retimes frames `from` to `to`, counted from 1, and returns the columns, as in "a a b / . ba .".
 fn retimed(columns: [Str], from: Size, to: Size, length: Size) -> Text {
@@ -156,20 +157,25 @@ test "still pictures shrink in proportion to what they can spare, before any pic
 // The rest of this file checks the plan against a search of every way to drop frames. It states the
 // rules apart from the claims, so it would notice a slip in those too.
 
-fn shortest_by_search(frames: [Frame], start: Int, end: Int) -> Int {
-  var shortest = end - start
+// Returns every sheet that keeps the rules, and is made by dropping frames from `start..end`.
+fn cuts_by_search(frames: [Frame], start: Int, end: Int) -> List<List<Frame>> {
+  var cuts = List<List<Frame>>()
   for kept_bits in 0..(1 << (end - start)) {
     var kept = List<Frame>()
     for at, frame in frames {
       if at < start or at >= end or ((kept_bits >> (at - start)) & 1) == 1 { kept.push(frame) }
     }
 
-    if keeps_the_rules(frames, kept, start, end) {
-      shortest = min(shortest, kept.size - start - (frames.size - end))
-    }
+    if keeps_the_rules(frames, kept, start, end) { cuts.push(kept) }
   }
 
-  shortest
+  cuts
+}
+
+fn shortest_by_search(frames: [Frame], start: Int, end: Int) -> Int {
+  fewest = cuts_by_search(frames, start, end).map(cut => cut.size).min()
+    else panic("keeping every frame keeps the rules")
+  fewest - start - (frames.size - end)
 }
 
 type ShortShot = Shot where it.beats.size <= 10
@@ -196,6 +202,45 @@ test "a request is met within the rules, or refused because nothing could meet i
           expect after.size == frames.size - (end - start) + length
           expect keeps_the_rules(frames, after, start, end)
         }
+      }
+    }
+  }
+}
+
+fn picture_count(frames: [Frame]) -> Int {
+  var pictures = frames.map(frame => frame.stack)
+  pictures.dedup()
+  pictures.size
+}
+
+// Pictures are only at risk where layers change on different frames, which a drawn Shot seldom has.
+fn busy_shot(seed: u64) -> Shot {
+  var rng = random.new(seed)
+  beats = List.filled_by(8, _ => {
+    sound: Sound? = if rng.below(3) == 0 { :ba } else { none }
+    drawn = rng.below(3)
+    if drawn > 0 {
+      Beat.draw_and_say(drawn, sound)
+    } else if sound is none {
+      :pause
+    } else {
+      :say(:ba)
+    }
+  })
+
+  Shot { layer_count: 2, beats }
+}
+
+test "no other cut of the same length keeps more of the pictures" (seed: u64) {
+  sheet = busy_shot(seed).sheet()
+  frames = sheet.frames
+  for start in 0..frames.size {
+    for end in start + 1..=frames.size {
+      for cut in cuts_by_search(frames, start, end) {
+        length = cut.size - start - (frames.size - end)
+        if length == 0 { continue }
+        after = apply(frames, plan(frames, sheet.layers.size, Request { start, end, length }))
+        expect picture_count(after) >= picture_count(cut)
       }
     }
   }

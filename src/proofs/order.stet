@@ -12,6 +12,11 @@ pub spec fn order_of(frames: [Frame], column: Int) -> [Text?] {
   frames.map(frame => shown_in(frame, column)).deduped()
 }
 
+// The pictures that are shown in turn. A picture is what all the layers show together.
+pub spec fn pictures_of(frames: [Frame]) -> [List<Text?>] {
+  frames.map(frame => frame.stack).deduped()
+}
+
 pub spec fn changes_after(frames: [Frame], column: Int, at: Int) -> Bool {
   at < 0
     or at + 1 >= frames.size
