@@ -52,9 +52,10 @@ Only silent frames inside the passage are repeated or dropped, and always across
   proportions, to within a frame. The part of a hold that's under speech doesn't grow.
 - **Shorter:** frames come out of the holds, where no layer changes. Each gives in proportion to its
   frames after the first, so the longest give most, to within a frame: odd frames are spread along
-  the passage, and one may come from a shorter hold. If that isn't enough, frames go whose drawings
-  all still show on a neighboring frame. If the passage can't be made that short, the refusal says
-  how short it can be.
+  the passage, and one may come from a shorter hold. Next to go is the last frame of a hold that
+  also shows outside the passage or under speech. Only if that isn't enough are pictures lost, a
+  picture being what all the layers show together. Then frames go whose drawings all still show on a
+  neighboring frame. If the passage can't be made that short, the refusal says how short it can be.
 
 Later frames move, along with their speech, so the recording has to be cut at its pauses to match.
 A cycle keeps its brackets for the turns at its start and its end that are still equal, and is
@@ -69,6 +70,7 @@ Proved, of the frames that any retiming produces:
   pause is lost, and none is put inside a sound.
 - The layers are retimed together. The new frames are the old ones, whole and in order, each some
   number of times, so no frame mixes drawings that weren't shown together.
+- No picture is lost if the request could be met without losing one.
 - The layers keep their names. Each note keeps its text, and goes to its frame's first copy, or to
   the next row if its frame was dropped.
 
@@ -96,6 +98,7 @@ Only tested:
 - That each note is read, and is written once on its row, and that the sheet's last frame is never
   dropped, which would leave its note with no frame.
 - That holds grow and shrink in proportion, to within a frame, on generated sheets.
+- That when pictures have to be lost, as few are lost as can be, on generated sheets.
 - Which cycles keep their brackets.
 - Parsing the command line, the messages and the exit codes.
 - The writing itself: that the text reaches `-o` or standard output, that a refusal leaves both

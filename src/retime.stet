@@ -1,6 +1,6 @@
 // Makes the revised sheet, by moving all that's written on the old one to its new frames.
 import ./proofs/copies as lemmas { copied }
-import ./proofs/order { order_is_kept, order_of, pictures_of }
+import ./proofs/order { order_is_kept, order_of, pictures_are_a_column, pictures_of }
 import ./sheet { Cycle, Frame, Layer, Note, Sheet, show_the_same }
 import ./timing { Refusal, Request, is_valid_plan, passage_length }
 
@@ -90,6 +90,21 @@ pub fn retime(sheet: Sheet, request: Request) -> Sheet {
     order_of(frames, column) == order_of(sheet.frames, column)
   } by {
     order_is_kept(sheet.frames, copies, column)
+  }
+
+  prove every other: [Int] {
+    if is_valid_plan(sheet.frames, sheet.layers.size, request, other)
+        and passage_length(request, other) == request.length
+        and pictures_of(copied(sheet.frames, other, other.size)) == pictures_of(sheet.frames) {
+      pictures_of(frames) == pictures_of(sheet.frames)
+    }
+  } by {
+    lemmas.no_frame_is_invented(sheet.frames, other, other.size)
+    pictures_are_a_column(copied(sheet.frames, other, other.size), sheet.layers.size)
+    pictures_are_a_column(sheet.frames, sheet.layers.size)
+    pictures_are_a_column(frames, sheet.layers.size)
+    prove is_valid_plan(sheet.frames, sheet.layers.size + 1, request, other)
+    order_is_kept(sheet.frames, copies, sheet.layers.size + 1)
   }
 
   positions = new_positions(copies)

@@ -11,9 +11,13 @@ pub data Frame {
 
 pub fn Frame.is_spoken(self) -> Bool { @sound is not none }
 
-// The layers are the first columns, and the speech is the one after them.
-pub fn Frame.cell(self, column: Size) -> Str? {
-  if column < @stack.size { @stack[column] } else { @sound }
+// The layers are the first columns, and the speech is the one after them. After that comes the
+// picture, which is what all the layers show together.
+pub fn Frame.matches(self, other: Frame, column: Size) -> Bool {
+  require @stack.size == other.stack.size
+
+  if column < @stack.size { return @stack[column] == other.stack[column] }
+  if column == @stack.size { @sound == other.sound } else { @stack == other.stack }
 }
 
 // The `period` frames from `start` are in brackets, and they repeat until just before `end`.

@@ -18,7 +18,7 @@ pub type Refusal = past_the_end | all_spoken | too_short(shortest: Int)
 // the passage's silent frames are repeated or dropped, and each column keeps its order.
 pub spec fn is_valid_plan(
   frames: [Frame],
-  layer_count: Int,
+  last_column: Int,
   request: Request,
   copies: [Int],
 ) -> Bool {
@@ -27,7 +27,7 @@ pub spec fn is_valid_plan(
     and every at, count in copies {
       count == 1 or (count >= 0 and request.start <= at < request.end and frames[at].sound is none)
     }
-    and every column in 0..=layer_count {
+    and every column in 0..=last_column {
       order_of(copied(frames, copies, frames.size), column) == order_of(frames, column)
     }
 }
@@ -38,13 +38,13 @@ pub spec fn passage_length(request: Request, copies: [Int]) -> Int {
 }
 
 // Whether some valid plan gives the passage this length, and none gives it less.
-pub spec fn is_shortest(frames: [Frame], layer_count: Int, request: Request, length: Int) -> Bool {
+pub spec fn is_shortest(frames: [Frame], last_column: Int, request: Request, length: Int) -> Bool {
   (any copies: [Int] {
-    is_valid_plan(frames, layer_count, request, copies)
+    is_valid_plan(frames, last_column, request, copies)
       and passage_length(request, copies) == length
   })
     and every copies: [Int] {
-      if is_valid_plan(frames, layer_count, request, copies) {
+      if is_valid_plan(frames, last_column, request, copies) {
         passage_length(request, copies) >= length
       }
     }
@@ -69,6 +69,16 @@ pub fn plan(frames: [Frame], layer_count: Size, request: Request) -> List<Int> {
     every column in 0..=layer_count { keeps_every_exposure(frames, result, column) }
   }
 
+  // The pictures are the column after the speech. They're all kept if any plan could keep them.
+  claim if succeeds {
+    every copies: [Int] {
+      if is_valid_plan(frames, layer_count + 1, request, copies)
+          and passage_length(request, copies) == request.length {
+        keeps_every_exposure(frames, result, layer_count + 1)
+      }
+    }
+  }
+
   // Each refusal is true. No plan that keeps the rules could have met the request.
   claim (fails Refusal.past_the_end) == (request.end > frames.size)
   claim if fails Refusal.all_spoken {
@@ -88,12 +98,29 @@ pub fn plan(frames: [Frame], layer_count: Size, request: Request) -> List<Int> {
   size = request.end - request.start
   if request.length >= size { return lengthen(is_free, request.length - size) }
 
+  // The holds are the frames that can go without losing a picture. Plain repeats go first.
+  surplus = size - request.length
+  is_hold = spare_frames(frames, layer_count + 1, is_free)
+  proof no_plan_is_shorter(
+    frames,
+    layer_count + 1,
+    request,
+    is_free,
+    is_hold,
+    size - is_hold.count(hold => hold),
+  )
+  if surplus <= is_hold.count(hold => hold) {
+    is_repeat =
+      List.filled_by(frames.size, at => at + 1 < request.end and frames[at] == frames[at + 1])
+    return shorten(is_hold, is_repeat, surplus)
+  }
+
+  // Some pictures have to go too, as when two layers on twos change on alternate frames.
   is_spare = spare_frames(frames, layer_count, is_free)
   shortest = size - is_spare.count(spare => spare)
   proof no_plan_is_shorter(frames, layer_count, request, is_free, is_spare, shortest)
   if request.length < shortest { fail Refusal.too_short(shortest) }
-  is_hold = List.filled_by(frames.size, at => at + 1 < request.end and frames[at] == frames[at + 1])
-  shorten(is_spare, is_hold, size - request.length)
+  shorten(favor_pictures(frames, layer_count, is_hold, is_spare), is_hold, surplus)
 }
 
 // Every free frame gets an equal share, so holds keep their proportions.
@@ -111,16 +138,15 @@ fn lengthen(is_free: [Bool], extra: Size) -> List<Int> {
   spread(extra, is_free).map(share => 1 + share)
 }
 
-// Drops `surplus` spare frames. Those that only hold the picture go first. The others lose a
-// combination of drawings, as when two layers on twos change on alternate frames.
-fn shorten(is_spare: [Bool], is_hold: [Bool], surplus: Size) -> List<Int> {
-  require is_hold.size == is_spare.size, surplus <= is_spare.count(spare => spare)
+// Drops `surplus` spare frames, and uses up those that go first before it takes any other.
+fn shorten(is_spare: [Bool], goes_first: [Bool], surplus: Size) -> List<Int> {
+  require goes_first.size == is_spare.size, surplus <= is_spare.count(spare => spare)
 
   claim result.size == is_spare.size and result.sum() == is_spare.size - surplus
   claim every at, count in result { count == 1 or (count == 0 and is_spare[at]) }
 
-  is_first_choice = List.filled_by(is_spare.size, at => is_spare[at] and is_hold[at])
-  is_second_choice = List.filled_by(is_spare.size, at => is_spare[at] and not is_hold[at])
+  is_first_choice = List.filled_by(is_spare.size, at => is_spare[at] and goes_first[at])
+  is_second_choice = List.filled_by(is_spare.size, at => is_spare[at] and not goes_first[at])
   prove is_spare.count(spare => spare)
     == is_first_choice.count(chosen => chosen) + is_second_choice.count(chosen => chosen)
 
@@ -134,28 +160,28 @@ fn shorten(is_spare: [Bool], is_hold: [Bool], surplus: Size) -> List<Int> {
 // An exposure is a run of frames on which a column doesn't change, so a gap in a layer or a pause
 // in the speech is one too. A free frame is kept only if it's an exposure's last chance. Waiting
 // that long lets it serve as many other exposures as any frame could.
-fn spare_frames(frames: [Frame], layer_count: Size, is_free: [Bool]) -> List<Bool> {
+fn spare_frames(frames: [Frame], last_column: Size, is_free: [Bool]) -> List<Bool> {
   require is_free.size == frames.size
 
   claim result.size == frames.size and every at, spare in result { is_free[at] or not spare }
-  claim every column in 0..=layer_count { spares_no_exposure(frames, result, column, frames.size) }
-  claim keeps_only_last_chances(frames, layer_count, is_free, result)
+  claim every column in 0..=last_column { spares_no_exposure(frames, result, column, frames.size) }
+  claim keeps_only_last_chances(frames, last_column, is_free, result)
 
-  var is_spare = List<Bool>(), exposure_starts = List.filled(layer_count + 1, 0), last_kept = -1
+  var is_spare = List<Bool>(), exposure_starts = List.filled(last_column + 1, 0), last_kept = -1
   for at in 0..frames.size {
     invariant -1 <= last_kept < at and (last_kept < 0 or not is_spare[last_kept])
     invariant every i in last_kept + 1..at { is_spare[i] }
 
     // So far, enough frames have been kept, and none that didn't have to be.
-    invariant keeps_only_last_chances(frames, layer_count, is_free, is_spare)
-      and every column in 0..=layer_count { spares_no_exposure(frames, is_spare, column, at) }
+    invariant keeps_only_last_chances(frames, last_column, is_free, is_spare)
+      and every column in 0..=last_column { spares_no_exposure(frames, is_spare, column, at) }
 
     // The list holds where each column's current exposure began.
     invariant every column, start in exposure_starts { start == exposure_start(frames, column, at) }
 
     var is_kept = not is_free[at]
     for column in 0..exposure_starts.size {
-      invariant exposure_starts.size == layer_count + 1 and (is_kept or is_free[at])
+      invariant exposure_starts.size == last_column + 1 and (is_kept or is_free[at])
 
       if ends_exposure(frames, column, at) {
         if last_kept < exposure_starts[column] { is_kept = true }
@@ -165,6 +191,45 @@ fn spare_frames(frames: [Frame], layer_count: Size, is_free: [Bool]) -> List<Boo
 
     if is_kept { last_kept = at }
     is_spare.push(not is_kept)
+  }
+
+  is_spare
+}
+
+// `spare_frames` may leave a pause with only its last frame, though the speech goes on to show that
+// picture. This spares such a hold, and in its place keeps the last frame before it that isn't one.
+fn favor_pictures(
+  frames: [Frame],
+  layer_count: Size,
+  is_hold: [Bool],
+  take is_spare: List<Bool>,
+) -> List<Bool> {
+  proved require is_hold.size == frames.size, is_spare.size == frames.size
+  proved require every column in 0..=layer_count {
+    spares_no_exposure(frames, is_hold, column, frames.size)
+      and spares_no_exposure(frames, is_spare, column, frames.size)
+  }
+
+  claim result.size == frames.size
+    and result.count(spare => spare) == (old is_spare).count(spare => spare)
+  claim every at, spare in result { not spare or is_hold[at] or (old is_spare)[at] }
+  claim every column in 0..=layer_count { spares_no_exposure(frames, result, column, frames.size) }
+
+  var last_picture = -1
+  for at in 0..frames.size - 1 {
+    invariant -1 <= last_picture < at and every i in last_picture + 1..at { is_hold[i] }
+    invariant is_spare.size == frames.size
+      and is_spare.count(spare => spare) == (old is_spare).count(spare => spare)
+    invariant every i, spare in is_spare { not spare or is_hold[i] or (old is_spare)[i] }
+    invariant every column in 0..=layer_count {
+      spares_no_exposure(frames, is_spare, column, frames.size)
+    }
+
+    if not is_hold[at] {
+      last_picture = at
+    } else if not is_spare[at] and not is_spare[at + 1] {
+      is_spare.swap(last_picture, at)
+    }
   }
 
   is_spare
@@ -184,13 +249,13 @@ spec fn spares_no_exposure(frames: [Frame], is_spare: [Bool], column: Int, n: In
 // Dropping all the frames that `spare_frames` finds gives the shortest passage that there is.
 proof fn no_plan_is_shorter(
   frames: [Frame],
-  layer_count: Int,
+  last_column: Int,
   request: Request,
   is_free: [Bool],
   is_spare: [Bool],
   shortest: Int,
 ) {
-  require layer_count >= 0,
+  require last_column >= 0,
     frames.size <= 1 << 48,
     is_free.size == frames.size,
     is_spare.size == frames.size
@@ -199,29 +264,29 @@ proof fn no_plan_is_shorter(
   }
 
   require every at, spare in is_spare { is_free[at] or not spare }
-  require every column in 0..=layer_count {
+  require every column in 0..=last_column {
     spares_no_exposure(frames, is_spare, column, frames.size)
   }
 
-  require keeps_only_last_chances(frames, layer_count, is_free, is_spare)
+  require keeps_only_last_chances(frames, last_column, is_free, is_spare)
   require shortest == request.end - request.start - is_spare.count(spare => spare)
-  claim is_shortest(frames, layer_count, request, shortest)
+  claim is_shortest(frames, last_column, request, shortest)
 
   prove every copies: [Int] {
-    if is_valid_plan(frames, layer_count, request, copies) {
+    if is_valid_plan(frames, last_column, request, copies) {
       passage_length(request, copies) >= shortest
     }
   } by {
-    prove every column in 0..=layer_count { keeps_every_exposure(frames, copies, column) } by {
+    prove every column in 0..=last_column { keeps_every_exposure(frames, copies, column) } by {
       order_needs_every_exposure(frames, copies, column)
     }
 
-    no_plan_drops_more(frames, layer_count, is_free, is_spare, copies, frames.size)
+    no_plan_drops_more(frames, last_column, is_free, is_spare, copies, frames.size)
   }
 
   // Dropping every spare frame is a valid plan, and it has that length.
   spec tightest = is_spare.map(spare => if spare { 0 } else { 1 })
-  prove every column in 0..=layer_count {
+  prove every column in 0..=last_column {
     order_of(copied(frames, tightest, frames.size), column) == order_of(frames, column)
   } by {
     order_is_kept(frames, tightest, column)
@@ -233,7 +298,7 @@ fn ends_exposure(frames: [Frame], column: Size, at: Size) -> Bool {
 
   claim result == changes_after(frames, column, at)
 
-  at + 1 == frames.size or frames[at].cell(column) != frames[at + 1].cell(column)
+  at + 1 == frames.size or not frames[at].matches(frames[at + 1], column)
 }
 
 pub fn apply(frames: [Frame], copies: [Int]) -> List<Frame> {

@@ -239,8 +239,9 @@ test "no other cut of the same length keeps more of the pictures" (seed: u64) {
       for cut in cuts_by_search(frames, start, end) {
         length = cut.size - start - (frames.size - end)
         if length == 0 { continue }
-        after = apply(frames, plan(frames, sheet.layers.size, Request { start, end, length }))
-        expect picture_count(after) >= picture_count(cut)
+        copies = plan(frames, sheet.layers.size, Request { start, end, length })
+        expect picture_count(apply(frames, copies)) >= picture_count(cut)
+        expect copies[frames.size - 1] > 0
       }
     }
   }

@@ -2,19 +2,25 @@
 import ../sheet { Frame }
 import ./copies { copied, run_of }
 
-// The layers are the first columns, and the speech is the one after them.
-pub spec fn shown_in(frame: Frame, column: Int) -> Text? {
-  if 0 <= column < frame.stack.size { frame.stack[column] } else { frame.sound }
+// The layers are the first columns, then the speech, and then the whole picture.
+pub spec fn shown_in(frame: Frame, column: Int) -> [Text?] {
+  if 0 <= column < frame.stack.size { return [frame.stack[column]] }
+  if column <= frame.stack.size { [frame.sound] } else { frame.stack }
 }
 
 // What a column shows in turn, however long each is held: "a a b b a" has the order "a b a".
-pub spec fn order_of(frames: [Frame], column: Int) -> [Text?] {
+pub spec fn order_of(frames: [Frame], column: Int) -> [[Text?]] {
   frames.map(frame => shown_in(frame, column)).deduped()
 }
 
 // The pictures that are shown in turn. A picture is what all the layers show together.
-pub spec fn pictures_of(frames: [Frame]) -> [List<Text?>] {
-  frames.map(frame => frame.stack).deduped()
+pub spec fn pictures_of(frames: [Frame]) -> [[Text?]] { frames.map(frame => frame.stack).deduped() }
+
+pub proof fn pictures_are_a_column(frames: [Frame], layer_count: Int) {
+  require every frame in frames { frame.stack.size == layer_count }
+  claim order_of(frames, layer_count + 1) == pictures_of(frames)
+
+  prove frames.map(frame => shown_in(frame, layer_count + 1)) == frames.map(frame => frame.stack)
 }
 
 pub spec fn changes_after(frames: [Frame], column: Int, at: Int) -> Bool {
@@ -66,7 +72,7 @@ proof fn order_is_kept_so_far(frames: [Frame], copies: [Int], column: Int, at: I
   if at > 0 { order_is_kept_so_far(frames, copies, column, at - 1) }
 }
 
-spec fn followed_by(order: [Text?], next: Text?) -> [Text?] {
+spec fn followed_by(order: [[Text?]], next: [Text?]) -> [[Text?]] {
   if order.size > 0 and order[order.size - 1] == next { order } else { order + [next] }
 }
 

@@ -11,13 +11,13 @@ pub spec fn is_last_chance(frames: [Frame], is_spare: [Bool], column: Int, at: I
 // Whether each free frame that isn't spare is some exposure's last chance.
 pub spec fn keeps_only_last_chances(
   frames: [Frame],
-  layer_count: Int,
+  last_column: Int,
   is_free: [Bool],
   is_spare: [Bool],
 ) -> Bool {
   every at, spare in is_spare {
     if at < is_free.size and is_free[at] and not spare {
-      any column in 0..=layer_count { is_last_chance(frames, is_spare, column, at) }
+      any column in 0..=last_column { is_last_chance(frames, is_spare, column, at) }
     }
   }
 }
@@ -26,28 +26,28 @@ pub spec fn keeps_only_last_chances(
 // in each. So among the first `n` frames, it can't drop more than those that are spare.
 pub proof fn no_plan_drops_more(
   frames: [Frame],
-  layer_count: Int,
+  last_column: Int,
   is_free: [Bool],
   is_spare: [Bool],
   copies: [Int],
   n: Int,
 ) {
   require is_free.size == frames.size, is_spare.size == frames.size, copies.size == frames.size
-  require 0 <= n <= frames.size, keeps_only_last_chances(frames, layer_count, is_free, is_spare)
+  require 0 <= n <= frames.size, keeps_only_last_chances(frames, last_column, is_free, is_spare)
   require every at, count in copies { count == 1 or (count >= 0 and is_free[at]) }
-  require every column in 0..=layer_count { keeps_every_exposure(frames, copies, column) }
+  require every column in 0..=last_column { keeps_every_exposure(frames, copies, column) }
   decreases n
   claim copies[..n].sum() >= n - is_spare[..n].count(spare => spare)
 
   if n == 0 { return }
-  no_plan_drops_more(frames, layer_count, is_free, is_spare, copies, n - 1)
-  prove every column in 0..=layer_count {
+  no_plan_drops_more(frames, last_column, is_free, is_spare, copies, n - 1)
+  prove every column in 0..=last_column {
     if not is_spare[n - 1] and is_last_chance(frames, is_spare, column, n - 1) {
       copies[..n].sum() >= n - is_spare[..n].count(spare => spare)
     }
   } by {
     spec start = exposure_start(frames, column, n - 1)
-    no_plan_drops_more(frames, layer_count, is_free, is_spare, copies, start)
+    no_plan_drops_more(frames, last_column, is_free, is_spare, copies, start)
     prove copies[start..n].sum() >= 1
   }
 }
