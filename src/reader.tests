@@ -62,6 +62,12 @@ test "a mistake in a row is reported with its line" {
   expect mistake_in(concat([heading, "1 a b ", [0xff], "\n2 a b ."])) == (2, :not_utf8)
 }
 
+test "an invisible character can't turn a mark or a missing cell into a name" {
+  sheet = "frame A B speech\n1 [a] b .\n"
+  row = each("2 :\u{200b} b .", "2 a b \u{feff}.", "2 a ba \u{200b}")
+  expect mistake_in(sheet + row).map(mistake => mistake.0) == 3
+}
+
 // Returns a silent sheet with one layer, A, from its cells as in "a | b".
 fn one_layer(cells: Str) -> Text {
   var text = "frame A speech\n"
