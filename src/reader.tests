@@ -1,3 +1,4 @@
+import unicode
 import ./model
 import ./samples { Sample }
 
@@ -150,6 +151,32 @@ test "a sheet with a slip of the pen is read as it stands, or refused at the rig
       words[column] = form
       slipped[at] = words.join(" ")
       expect_as_in_the_model(slipped.join("\n"))
+    }
+  }
+}
+
+// What a person sees on each frame of a sheet, or none if it's refused.
+fn seen_in(text: Str, unseen: Str) -> List<List<Text?>>? {
+  sheet = parse(text) catch _ { return none }
+  sheet.frames.map(frame => {
+    (frame.stack + [frame.sound]).map(cell => cell.map(name => name.replace(unseen, "")))
+  })
+}
+
+test "a sheet with an invisible character means what it looks like, or is refused" {
+  // Unicode's invisible characters run in ranges, and this tries the ends of each.
+  ends = unicode.property_ranges("Default_Ignorable_Code_Point") else panic("no such property")
+  for code in ends {
+    unseen = "{Char.of(u32(code)) else panic("not a character")}"
+    for cell in cell_forms + ["", "[.]"] {
+      for at in 0..=cell.size {
+        for row in ["2 ? .", "2 a ?", "2 ? .\n3 c] ."] {
+          text = "frame A speech\n1 [a] ba\n" + row.replace("?", cell[..at] + unseen + cell[at..])
+          if seen_in(text, unseen) is some(seen) {
+            expect seen_in(text.replace(unseen, ""), unseen) == seen
+          }
+        }
+      }
     }
   }
 }
