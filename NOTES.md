@@ -40,3 +40,5 @@
 - A bracket needs no colons after it. Brackets don't nest.
 - `frame` and `speech` may be in either case. Other names are compared exactly.
 - A control character other than a tab is a mistake, even in a note.
+- A cell that looks like a dot, a colon or nothing, but has an invisible character such as a
+  zero-width space, is a mistake. In any other name, such a character is part of the name.

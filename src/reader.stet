@@ -11,6 +11,7 @@ pub type Problem =
   | wrong_number(expected: Int)
   | wrong_cell_count(expected: Int, found: Int)
   | bad_name(Text)
+  | invisible_character
   | no_drawing_to_hold(layer: Text)
   | no_sound_to_hold
   | lone_bracket
@@ -30,6 +31,7 @@ pub fn Problem.message(self) -> Text {
     :wrong_cell_count(expected, found) => "expected {expected} cells after the frame number, "
       + "but found {found} (write '.' in an empty cell)"
     :bad_name(word) => "can't read '{word}': a name can't be ':' or contain '|', '[' or ']'"
+    :invisible_character => "an invisible character is alone in a cell, or beside a '.' or a ':'"
     :no_drawing_to_hold(layer) => "the '|' in layer {layer} has no drawing above it to hold"
     :no_sound_to_hold => "the '|' in the speech column has no sound above it to hold"
     :lone_bracket => "a bracket has to touch a drawing or a stroke, as in '[A1' or '|]'"
@@ -179,5 +181,12 @@ const marks = ascii_set("|[]")
 // Returns none for the dot that marks an empty cell.
 fn parse_name(word: Str) -> Text? {
   if word == ":" or word.find_in(marks) is not none { fail Problem.bad_name(word) }
-  if word == "." { none } else { word }
+  if word == "." { return none }
+
+  // A name may need an invisible character, such as a joiner, but it mustn't pass for a mark.
+  if unicode.trim_where(word, unicode.is_default_ignorable) is "" | "." | ":" {
+    fail Problem.invisible_character
+  }
+
+  word
 }

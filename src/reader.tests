@@ -66,7 +66,11 @@ test "a mistake in a row is reported with its line" {
 test "an invisible character can't turn a mark or a missing cell into a name" {
   sheet = "frame A B speech\n1 [a] b .\n"
   row = each("2 :\u{200b} b .", "2 a b \u{feff}.", "2 a ba \u{200b}")
-  expect mistake_in(sheet + row).map(mistake => mistake.0) == 3
+  expect mistake_in(sheet + row) == (3, :invisible_character)
+}
+
+test "a name keeps the invisible characters that it's spelled with" {
+  expect shown(one_layer("a\u{200c}b \u{2764}\u{fe0f}")) == "a\u{200c}b \u{2764}\u{fe0f}"
 }
 
 // Returns a silent sheet with one layer, A, from its cells as in "a | b".
