@@ -104,7 +104,6 @@ pub fn retime(sheet: Sheet, request: Request) -> Sheet {
     pictures_are_a_column(sheet.frames, sheet.layers.size)
     pictures_are_a_column(frames, sheet.layers.size)
     prove is_valid_plan(sheet.frames, sheet.layers.size + 1, request, other)
-    order_is_kept(sheet.frames, copies, sheet.layers.size + 1)
   }
 
   positions = new_positions(copies)

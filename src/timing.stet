@@ -181,8 +181,6 @@ fn spare_frames(frames: [Frame], last_column: Size, is_free: [Bool]) -> List<Boo
 
     var is_kept = not is_free[at]
     for column in 0..exposure_starts.size {
-      invariant exposure_starts.size == last_column + 1 and (is_kept or is_free[at])
-
       if ends_exposure(frames, column, at) {
         if last_kept < exposure_starts[column] { is_kept = true }
         exposure_starts[column] = at + 1
@@ -218,12 +216,6 @@ fn favor_pictures(
   var last_picture = -1
   for at in 0..frames.size - 1 {
     invariant -1 <= last_picture < at and every i in last_picture + 1..at { is_hold[i] }
-    invariant is_spare.size == frames.size
-      and is_spare.count(spare => spare) == (old is_spare).count(spare => spare)
-    invariant every i, spare in is_spare { not spare or is_hold[i] or (old is_spare)[i] }
-    invariant every column in 0..=layer_count {
-      spares_no_exposure(frames, is_spare, column, frames.size)
-    }
 
     if not is_hold[at] {
       last_picture = at

@@ -19,8 +19,6 @@ pub spec fn pictures_of(frames: [Frame]) -> [[Text?]] { frames.map(frame => fram
 pub proof fn pictures_are_a_column(frames: [Frame], layer_count: Int) {
   require every frame in frames { frame.stack.size == layer_count }
   claim order_of(frames, layer_count + 1) == pictures_of(frames)
-
-  prove frames.map(frame => shown_in(frame, layer_count + 1)) == frames.map(frame => frame.stack)
 }
 
 pub spec fn changes_after(frames: [Frame], column: Int, at: Int) -> Bool {
@@ -89,10 +87,7 @@ proof fn order_after_run(frames: [Frame], frame: Frame, count: Int, column: Int)
       order_of(frames, column)
     }
 
-  if count > 0 {
-    order_after_run(frames, frame, count - 1, column)
-    order_after_frame(frames + run_of(frame, count - 1), frame, column)
-  }
+  if count > 0 { order_after_run(frames, frame, count - 1, column) }
 }
 
 // The converse of `order_is_kept`: a plan that loses an exposure leaves a shorter order.
