@@ -13,8 +13,18 @@
 - **Should an odd frame always come from the longest hold?** Taken as no. Odd frames are spread
   along the passage, to keep its pace even, so holds of 2, 3 and 4 frames that lose one become 2, 2
   and 4. Taking from the longest first would put all of a small cut in the action's slowest part.
-- **Is there a longest shot?** The spec gives none, so none is set. A mistyped `--length` in the tens
-  of millions takes gigabytes of memory, where a limit would refuse it at once.
+- **Is there a longest shot?** The spec gives none, so none is set. A mistyped `--length` of ten
+  million takes 5 GB of memory, where a limit would refuse it at once.
+- **Should `-o` replace a file that's already there?** Taken as yes, unless it's the sheet that's
+  being read. A pipe hides that, so `cat shot | xsheet retime - --length 7 -o shot` replaces the
+  original. Refusing every existing file would stop that, but each retry would need a new name.
+- **Should a dropped frame's note stay with its drawing?** It goes to the next frame, which may show
+  another drawing. It could go back to the frame before, when that's part of the same hold.
+- **Are characters that look alike the same?** Taken as no. `│` and `l` are names and not strokes,
+  and an `é` that's typed as one character isn't one that's typed as two. Reading them alike would
+  forgive pasted text, but would be a guess.
+- **Should equal turns in the middle of a retimed cycle get brackets?** They're written out, which
+  shows the same drawings but is longer to read.
 
 ## Rules that must always hold
 1. A retimed passage has exactly the number of frames that I asked for, or I'm refused and nothing
@@ -35,7 +45,8 @@
 - A note stays with its frame's first copy, or moves to the next frame if its own is dropped. Blank
   lines are kept too, but the columns are lined up afresh.
 - `-o` may replace any file except the sheet that's being read, whether that's named or comes by `<`.
-  A pipe doesn't say which file is behind it, so a sheet that comes by `|` isn't protected.
+  The system can't say which file that is for a pipe, for `<>` or for input that's already partly
+  read, so those aren't protected. Nor is a sheet that the shell's `>` or `>>` writes to.
 - A stroke below a dot keeps a layer empty. In the speech column it's a mistake.
 - A bracket needs no colons after it. Brackets don't nest.
 - `frame` and `speech` may be in either case. Other names are compared exactly.

@@ -84,7 +84,7 @@ Proved, of the `retime` command, once its options have been parsed:
 - It retimes the sheet that it read, with the passage and the length that were asked for.
 - It goes on to write only if the request was met, and what it passes on is the revised sheet.
 - It saves only after the system has said that the target isn't the file that's named as the input,
-  or the one that standard input is redirected from. The file behind a pipe can't be known.
+  or the one that it reports behind standard input. It reports one for `< shot`, but not for a pipe.
 
 These proofs start from the frames that were read, and stop before the new ones are laid out as
 text. They don't rule out a panic.
@@ -94,7 +94,8 @@ Checked on every run: each cycle that's written with colons matches the frames t
 Only tested:
 - Reading a sheet's text into frames, and writing frames back as text. On generated sheets, both are
   compared with a separate, plain reading of this page, in `src/model.tests`. So is the line of a
-  misplaced stroke, bracket or colon. Other mistakes are tested by examples.
+  misplaced stroke, bracket or colon. Invisible characters are tried in every form of cell. Other
+  mistakes are tested by examples.
 - That each note is read, and is written once on its row, and that the sheet's last frame is never
   dropped, which would leave its note with no frame.
 - That holds grow and shrink in proportion, to within a frame, on generated sheets.
@@ -105,4 +106,5 @@ Only tested:
   alone, and that a crash leaves the output file either old or wholly new.
 
 The sheet is held in memory. A million frames of four layers take about a second and 600 MB. A
-`--length` that's too large to allocate ends the program with code 102, before anything is written.
+`--length` that needs more memory than there is ends the program before anything is written, with
+code 102 unless the system kills it first.
