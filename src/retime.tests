@@ -33,6 +33,48 @@ test "a dropped frame's note moves to the next frame" {
   }) == "frame  A  speech\n    1  a  .\n    2  b  .       # end\n"
 }
 
+test "a note goes back to its own drawing, even outside the passage" {
+  text = "frame Ada speech\n1 stand .\n2 | .\n3 | .\n4 | . # hold the smile\n5 wave .\n6 | .\n"
+  expect revised_text(text, Request { start: 2, end: 5, length: 1 }) == """
+    frame  Ada    speech
+        1  stand  .
+        2  |      .       # hold the smile
+        3  wave   .
+        4  |      .
+
+    """
+}
+
+test "notes go back to a spoken frame in their order, and one on its own line doesn't" {
+  text = """
+    frame Ada speech
+    1 stand bá # loud
+    2 | . # eyes left
+    # beat two
+    3 | . # she frowns
+    4 turn .
+    5 | wo
+    """
+  expect revised_text(text, Request { start: 0, end: 5, length: 3 }) == """
+    frame  Ada    speech
+        1  stand  bá      # loud  # eyes left  # she frowns
+    # beat two
+        2  turn   .
+        3  |      wo
+
+    """
+}
+
+test "a note whose whole hold is gone goes to the next frame" {
+  text = "frame Ada Obi speech\n1 a p . # first\n2 | | .\n3 b | . # between\n4 | q . # last\n"
+  expect revised_text(text, Request { start: 0, end: 4, length: 2 }) == """
+    frame  Ada  Obi  speech
+        1  a    p    .       # first
+        2  b    q    .       # between  # last
+
+    """
+}
+
 test "a revised sheet reads back as the retimed frames" (sample: Sample, ends: Ends) {
   sheet = sample.sheet()
   (start, end) = ends.within(sheet.frames.size)
