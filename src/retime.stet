@@ -34,6 +34,7 @@ pub fn retime(sheet: Sheet, request: Request) -> Sheet {
         and passage_length(request, copies) == request.length
         and result.frames == copied(sheet.frames, copies, copies.size)
         and notes_follow(sheet.notes, copies, result.notes)
+        and notes_stay_in_their_holds(sheet, copies, result.notes)
     }
   }
 
@@ -125,6 +126,30 @@ spec fn notes_follow(notes: [Note], copies: [Int], moved: [Note]) -> Bool {
       and note.row <= copies.size + 1
       and moved[at].row == if note.row == 0 { 0 } else { copies[..note.row - 1].sum() + 1 }
   }
+}
+
+// Whether each note that was beside a hold is still beside it, if any frame of the hold is left.
+spec fn notes_stay_in_their_holds(sheet: Sheet, copies: [Int], moved: [Note]) -> Bool {
+  moved.size == sheet.notes.size and every at, note in sheet.notes {
+    every start in 0..=copies.size {
+      every end in start..=copies.size {
+        if note.is_beside
+            and start < note.row <= end
+            and is_hold(sheet.frames, start, end)
+            and copies[..start].sum() < copies[..end].sum() {
+          copies[..start].sum() < moved[at].row <= copies[..end].sum()
+        }
+      }
+    }
+  }
+}
+
+// Whether `start..end` is a whole run of frames on which no layer changes.
+spec fn is_hold(frames: [Frame], start: Int, end: Int) -> Bool {
+  0 <= start < end <= frames.size
+    and (start == 0 or frames[start - 1].stack != frames[start].stack)
+    and (end == frames.size or frames[end].stack != frames[start].stack)
+    and every at in start..end { frames[at].stack == frames[start].stack }
 }
 
 // Returns where each old frame begins in the revised sheet, and then where that sheet ends. A

@@ -115,6 +115,28 @@ test "each note is written once, at its frame's first copy or else at the next f
   }
 }
 
+// Whether no layer changes between two rows of frames, counted from 1.
+fn share_a_hold(frames: [Frame], row: Int, other: Int) -> Bool {
+  frames[min(row, other) - 1..max(row, other)].all(frame => frame.stack == frames[row - 1].stack)
+}
+
+test "a note is still beside its hold, if any frame of that is left" (sample: Sample, ends: Ends) {
+  sheet = sample.sheet()
+  notes = model.notes_of(sample.text()).filter(note => note.is_beside and note.row > 0)
+  (start, end) = ends.within(sheet.frames.size)
+  for length in 1..=2 * (end - start) {
+    request = Request { start, end, length }
+    rows = old_rows(timing.plan(sheet.frames, sheet.layers.size, request) catch _ { continue })
+    written = model.notes_of(revised_text(sample.text(), request))
+    for note in notes {
+      moved = written.first_where(each => each.text == note.text) else panic("a note is lost")
+      if rows[1..rows.size - 1].any(row => share_a_hold(sheet.frames, note.row, row)) {
+        expect moved.is_beside and share_a_hold(sheet.frames, note.row, rows[moved.row])
+      }
+    }
+  }
+}
+
 // Retimes frames `from` to `to` of a silent layer, counted from 1, and returns its written cells.
 fn revised_cells(cells: Str, from: Size, to: Size, length: Size) -> Text {
   sheet = sheet_of([cells, ". ".repeat(cells.words().count())])
