@@ -18,8 +18,6 @@
 - **Should `-o` replace a file that's already there?** Taken as yes, unless it's the sheet that's
   being read. A pipe hides that, so `cat shot | xsheet retime - --length 7 -o shot` replaces the
   original. Refusing every existing file would stop that, but each retry would need a new name.
-- **Should a dropped frame's note stay with its drawing?** It goes to the next frame, which may show
-  another drawing. It could go back to the frame before, when that's part of the same hold.
 - **Are characters that look alike the same?** Taken as no. `│` and `l` are names and not strokes,
   and an `é` that's typed as one character isn't one that's typed as two. Reading them alike would
   forgive pasted text, but would be a guess.
@@ -35,6 +33,8 @@
 5. I'm refused only when no way of repeating or dropping frames would keep these rules.
 6. A sheet means what I wrote: a mistake in it is reported with its line, and is never guessed at.
 7. The revised sheet reads back as exactly the retimed frames, with all of my notes.
+8. A note that I wrote beside a frame is still beside that same hold, if any frame of the hold is
+   left.
 
 ## Other rules
 - A drawing that's named again on the next frame is a hold, and is written back as a stroke. A sound
@@ -42,8 +42,7 @@
 - A gap in a layer and a pause in the speech each keep at least one frame, as a drawing does.
 - A drawing that's held across the edge of the passage may keep its frame outside it.
 - A passage can't be cut to no frames.
-- A note stays with its frame's first copy, or moves to the next frame if its own is dropped. Blank
-  lines are kept too, but the columns are lined up afresh.
+- The columns of a revised sheet are lined up afresh.
 - `-o` may replace any file except the sheet that's being read, whether that's named or comes by `<`.
   The system can't say which file that is for a pipe, for `<>` or for input that's already partly
   read, so those aren't protected. Nor is a sheet that the shell's `>` or `>>` writes to.

@@ -61,6 +61,12 @@ Later frames move, along with their speech, so the recording has to be cut at it
 A cycle keeps its brackets for the turns at its start and its end that are still equal, and is
 written out in between.
 
+A note beside a frame stays with that frame's first copy. If the frame is dropped, the note goes to
+the next kept frame of its hold, or else to the last one, even if that's spoken or outside the
+passage. A hold here is a run of frames on which no layer changes, whatever the speech does. Only if
+the whole hold is gone does the note go to the next kept frame. Notes that end up beside one frame
+are in their old order. A blank line, or a note on a line of its own, stays above the next kept row.
+
 ## What's proved, and what's tested
 
 Proved, of the frames that any retiming produces:
@@ -71,8 +77,8 @@ Proved, of the frames that any retiming produces:
 - The layers are retimed together. The new frames are the old ones, whole and in order, each some
   number of times, so no frame mixes drawings that weren't shown together.
 - No picture is lost if the request could be met without losing one.
-- The layers keep their names. Each note keeps its text, and goes to its frame's first copy, or to
-  the next row if its frame was dropped.
+- The layers keep their names. Each note keeps its text, and goes to the row that's described above.
+- A note that was beside a hold is still beside it, if any frame of the hold is left.
 
 Proved, of refusals:
 - A passage that's on the sheet is refused only if no way of repeating or dropping its silent frames
@@ -96,8 +102,8 @@ Only tested:
   compared with a separate, plain reading of this page, in `src/model.tests`. So is the line of a
   misplaced stroke, bracket or colon. Invisible characters are tried in every form of cell. Other
   mistakes are tested by examples.
-- That each note is read, and is written once on its row, and that the sheet's last frame is never
-  dropped, which would leave its note with no frame.
+- That each note is read, and is written once on its row, in its old order, and that the sheet's
+  last hold is never wholly dropped, which would leave its notes with no frame.
 - That holds grow and shrink in proportion, to within a frame, on generated sheets.
 - That when pictures have to be lost, as few are lost as can be, on generated sheets.
 - Which cycles keep their brackets.

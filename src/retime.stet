@@ -27,13 +27,13 @@ pub fn retime(sheet: Sheet, request: Request) -> Sheet {
   }
 
   // The layers are retimed together. Each old frame appears whole, some number of times, in its
-  // turn, and its notes go with it.
+  // turn, and its notes go with it, or stay with what's left of its hold.
   claim if succeeds {
     any copies: [Int] {
       is_valid_plan(sheet.frames, sheet.layers.size, request, copies)
         and passage_length(request, copies) == request.length
         and result.frames == copied(sheet.frames, copies, copies.size)
-        and notes_follow(sheet.notes, copies, result.notes)
+        and notes_follow(sheet, copies, result.notes)
         and notes_stay_in_their_holds(sheet, copies, result.notes)
     }
   }
@@ -114,17 +114,33 @@ pub fn retime(sheet: Sheet, request: Request) -> Sheet {
     layers.push(Layer { name: layer.name, cycles })
   }
 
-  Sheet { layers, frames, notes: sheet.notes.map(note => moved_note(note, positions)) }
+  homes = note_homes(sheet.frames, positions)
+  Sheet { layers, frames, notes: sheet.notes.map(note => moved_note(note, positions, homes)) }
 }
 
-// Whether the notes are the same ones, each on the row after all the copies of the frames above it.
-// That's its own frame's first copy, or the next frame if its own was dropped.
-spec fn notes_follow(notes: [Note], copies: [Int], moved: [Note]) -> Bool {
-  moved.size == notes.size and every at, note in notes {
+// Whether the notes are the same ones, each on its new row.
+spec fn notes_follow(sheet: Sheet, copies: [Int], moved: [Note]) -> Bool {
+  moved.size == sheet.notes.size and every at, note in sheet.notes {
     moved[at].text == note.text
       and moved[at].is_beside == note.is_beside
-      and note.row <= copies.size + 1
-      and moved[at].row == if note.row == 0 { 0 } else { copies[..note.row - 1].sum() + 1 }
+      and is_new_row(note, sheet.frames, copies, moved[at].row)
+  }
+}
+
+// A note goes to the row after all the copies of the frames above it. That's its own frame's first
+// copy, or the next frame if its own was dropped. But one that's beside a frame goes a row back, if
+// all that's left of its hold is above it.
+spec fn is_new_row(note: Note, frames: [Frame], copies: [Int], row: Int) -> Bool {
+  if note.row == 0 { return row == 0 }
+  if note.row > copies.size + 1 { return false }
+  above = copies[..note.row - 1].sum()
+  if not note.is_beside { return row == above + 1 }
+  every start in 0..note.row {
+    every end in note.row..=copies.size {
+      if is_hold(frames, start, end) {
+        row == if copies[..start].sum() < above == copies[..end].sum() { above } else { above + 1 }
+      }
+    }
   }
 }
 
@@ -163,10 +179,49 @@ fn new_positions(copies: [Int]) -> List<Int> {
   positions
 }
 
-// A dropped frame's note goes to the next frame. There always is one, since the plan drops a
-// hold's earlier frames before its last, and never a whole passage.
-fn moved_note(note: Note, positions: [Int]) -> Note {
-  if note.row == 0 { note } else { Note { ..note, row: positions[note.row - 1] + 1 } }
+// Returns the position of the new frame that takes the notes beside each old one. A hold that's
+// wholly gone always has a next frame, since the last hold has a drawing that must keep one.
+fn note_homes(frames: [Frame], positions: [Int]) -> List<Int> {
+  require positions.size == frames.size + 1
+
+  claim result.size == frames.size and are_homes(frames, positions, result)
+
+  var homes = List<Int>(), start = 0
+  for end in 1..frames.size + 1 {
+    invariant homes.size == start and start < end and are_homes(frames, positions, homes)
+    invariant start == frames.size
+      or (end <= frames.size and (start == 0 or frames[start - 1].stack != frames[start].stack))
+    invariant every at in start..min(end, frames.size) { frames[at].stack == frames[start].stack }
+
+    if end < frames.size and frames[end].stack == frames[start].stack { continue }
+    for at in start..end {
+      is_past_its_hold = positions[start] < positions[at] == positions[end]
+      homes.push(if is_past_its_hold { positions[at] - 1 } else { positions[at] })
+    }
+
+    start = end
+  }
+
+  homes
+}
+
+// Whether each frame's notes stay at its position, unless all that's left of its hold is above it.
+spec fn are_homes(frames: [Frame], positions: [Int], homes: [Int]) -> Bool {
+  positions.size == frames.size + 1 and every at, home in homes {
+    every start in 0..=at {
+      every end in at + 1..=frames.size {
+        if is_hold(frames, start, end) {
+          home == positions[at] - Int(positions[start] < positions[at] == positions[end])
+        }
+      }
+    }
+  }
+}
+
+fn moved_note(note: Note, positions: [Int], homes: [Int]) -> Note {
+  if note.row == 0 { return note }
+  position = if note.is_beside { homes[note.row - 1] } else { positions[note.row - 1] }
+  Note { ..note, row: position + 1 }
 }
 
 // Returns the brackets that can still be written for a cycle, given the retimed frames. Retiming

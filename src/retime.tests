@@ -22,7 +22,7 @@ test "a note stays with the first copy of its frame" {
     """
 }
 
-test "a dropped frame's note moves to the next frame" {
+test "a dropped frame's note moves to the next frame of its hold" {
   text = "frame A speech\n1 a . # one\n2 | . # two\n3 b .\n4 | . # four"
   expect revised_text(text, Request { start: 0, end: 2, length: 1 })
     == "frame  A  speech\n    1  a  .       # one  # two\n    2  b  .\n    3  |  .       # four\n"
@@ -95,7 +95,21 @@ fn old_rows(copies: [Int]) -> List<Int> {
   rows + [copies.size + 1]
 }
 
-test "each note is written once, at its frame's first copy or else at the next frame" (
+// Whether no layer changes between two rows of frames, counted from 1.
+fn share_a_hold(frames: [Frame], row: Int, other: Int) -> Bool {
+  frames[min(row, other) - 1..max(row, other)].all(frame => frame.stack == frames[row - 1].stack)
+}
+
+// Returns the new row that README.md gives a note. `rows` are the old rows of the new ones.
+fn row_for(note: Note, frames: [Frame], rows: [Int]) -> Int {
+  next = rows.find_where(row => row >= note.row) else panic("the foot is below every note")
+  if not note.is_beside or note.row == 0 { return next }
+  frame_rows = List.filled_by(rows.size - 2, at => at + 1)
+  hold = frame_rows.filter(at => share_a_hold(frames, note.row, rows[at]))
+  hold.first_where(at => rows[at] >= note.row) else hold.last() else next
+}
+
+test "each note is written once, on the row that README.md gives it, in its old order" (
   sample: Sample,
   ends: Ends,
 ) {
@@ -105,19 +119,10 @@ test "each note is written once, at its frame's first copy or else at the next f
   for length in 1..=2 * (end - start) {
     request = Request { start, end, length }
     rows = old_rows(timing.plan(sheet.frames, sheet.layers.size, request) catch _ { continue })
-    moved = notes.map(note => Note {
-      ..note,
-      row: rows.find_where(row => row >= note.row) else panic("the foot is below every note"),
-    })
-
+    moved = notes.map(note => Note { ..note, row: row_for(note, sheet.frames, rows) })
     expect model.notes_of(revised_text(sample.text(), request))
       == moved.sorted_by(note => (note.row, note.is_beside))
   }
-}
-
-// Whether no layer changes between two rows of frames, counted from 1.
-fn share_a_hold(frames: [Frame], row: Int, other: Int) -> Bool {
-  frames[min(row, other) - 1..max(row, other)].all(frame => frame.stack == frames[row - 1].stack)
 }
 
 test "a note is still beside its hold, if any frame of that is left" (sample: Sample, ends: Ends) {
