@@ -51,6 +51,18 @@ test "a sheet that can't be read is reported, and nothing is printed" with scena
   })
 }
 
+test "a pasted stroke is reported, and isn't taken for a drawing" with scenarios {
+  command = each("expand pasted", "retime pasted --length 3")
+  with_tool(() => {
+    scenarios.write_file(
+      "pasted",
+      "frame Ada speech\n1 stand . # a │ is fine here\n2 │ .\n3 wave .\n",
+    )
+    expect run_command(command)
+      == failure(2, "pasted:3: '│' only looks like a stroke: type '|' instead")
+  })
+}
+
 test "a reader that goes away ends the tool with 141" with scenarios {
   with_tool(() => {
     process = start_command("expand shot")
