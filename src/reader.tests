@@ -184,3 +184,30 @@ test "a sheet with an invisible character means what it looks like, or is refuse
     }
   }
 }
+
+const false_strokes = "\u{2502}\u{2503}\u{ff5c}\u{a6}\u{2223}"
+
+test "a cell with what only looks like a stroke is refused at its line, with what to type" {
+  for stroke in false_strokes.chars {
+    for cell in cell_forms + ["", "[]"] {
+      for at in 0..=cell.size {
+        for row in ["2 ? b .", "2 a ? .", "2 a b ?"] {
+          text = "frame A B speech\n1 [a] [b ba\n# note\n"
+            + row.replace("?", "{cell[..at]}{stroke}{cell[at..]}")
+            + "\n3 a c] ."
+          (line_number, problem) = mistake_in(text) else panic("{text} was read")
+          expect line_number == 4 and problem.message().contains("type '|'")
+        }
+      }
+    }
+  }
+}
+
+test "the heading and the notes may have what looks like a stroke, and letters are names" {
+  for stroke in false_strokes.chars {
+    sheet = parse("# {stroke}\nframe {stroke} speech # {stroke}\n1 l I # {stroke}")
+    expect sheet.layers[0].name == "{stroke}"
+    expect sheet.notes.map(note => note.text) == List.filled(3, Text("# {stroke}"))
+    expect sheet.frames == [Frame { stack: ["l"], sound: "I" }]
+  }
+}
