@@ -18,9 +18,8 @@
 - **Should `-o` replace a file that's already there?** Taken as yes, unless it's the sheet that's
   being read. A pipe hides that, so `cat shot | xsheet retime - --length 7 -o shot` replaces the
   original. Refusing every existing file would stop that, but each retry would need a new name.
-- **Are characters that look alike the same?** Taken as no. `│` and `l` are names and not strokes,
-  and an `é` that's typed as one character isn't one that's typed as two. Reading them alike would
-  forgive pasted text, but would be a guess.
+- **Are characters that look alike the same?** Taken as no. An `é` that's typed as one character
+  isn't one that's typed as two. Reading them alike would forgive pasted text, but would be a guess.
 - **Should equal turns in the middle of a retimed cycle get brackets?** They're written out, which
   shows the same drawings but is longer to read.
 

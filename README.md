@@ -44,6 +44,10 @@ has its number, counted from 1, and a cell for every column, with spaces or tabs
 | `:` | The next frame of the cycle above it, which goes round for as long as the colons last. |
 | `# …` | A note, to the end of the line. |
 
+A cell that has a character that only looks like a stroke is a mistake. Those are `│` (U+2502), `┃`
+(U+2503), `｜` (U+FF5C), `¦` (U+00A6) and `∣` (U+2223). Notes and the heading may have them, and
+letters such as `l` and `I` are names.
+
 ## How it retimes
 
 Only silent frames inside the passage are repeated or dropped, and always across all layers.
@@ -100,8 +104,8 @@ Checked on every run: each cycle that's written with colons matches the frames t
 Only tested:
 - Reading a sheet's text into frames, and writing frames back as text. On generated sheets, both are
   compared with a separate, plain reading of this page, in `src/model.tests`. So is the line of a
-  misplaced stroke, bracket or colon. Invisible characters are tried in every form of cell. Other
-  mistakes are tested by examples.
+  misplaced stroke, bracket or colon. Invisible characters, and those that look like a stroke, are
+  tried in every form of cell. Other mistakes are tested by examples.
 - That each note is read, and is written once on its row, in its old order, and that the sheet's
   last hold is never wholly dropped, which would leave its notes with no frame.
 - That holds grow and shrink in proportion, to within a frame, on generated sheets.

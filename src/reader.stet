@@ -12,6 +12,7 @@ pub type Problem =
   | wrong_cell_count(expected: Int, found: Int)
   | bad_name(Text)
   | invisible_character
+  | false_stroke(Char)
   | no_drawing_to_hold(layer: Text)
   | no_sound_to_hold
   | lone_bracket
@@ -32,6 +33,7 @@ pub fn Problem.message(self) -> Text {
       + "but found {found} (write '.' in an empty cell)"
     :bad_name(word) => "can't read '{word}': a name can't be ':' or contain '|', '[' or ']'"
     :invisible_character => "an invisible character is alone in a cell, or beside a '.' or a ':'"
+    :false_stroke(c) => "'{c}' only looks like a stroke: type '|' instead"
     :no_drawing_to_hold(layer) => "the '|' in layer {layer} has no drawing above it to hold"
     :no_sound_to_hold => "the '|' in the speech column has no sound above it to hold"
     :lone_bracket => "a bracket has to touch a drawing or a stroke, as in '[A1' or '|]'"
@@ -131,6 +133,7 @@ fn parse_row(words: [Str], line_number: Int, edit columns: [Column], above: [Fra
   if words[0].bytes.parse_digits(10) != number { fail Problem.wrong_number(number) }
   cells = words[1..]
   if cells.size != columns.size + 1 { fail Problem.wrong_cell_count(columns.size + 1, cells.size) }
+  for cell in cells { refuse_false_strokes(cell) }
 
   var stack = List<Drawing>()
   for index in 0..columns.size {
@@ -141,6 +144,15 @@ fn parse_row(words: [Str], line_number: Int, edit columns: [Column], above: [Fra
   if speech != "|" { return Frame { stack, sound: parse_name(speech) } }
   sound = above.last()?.sound else fail Problem.no_sound_to_hold
   Frame { stack, sound, is_sound_held: true }
+}
+
+// Pasted text may have │, ┃, ｜, ¦ or ∣, which would look like a hold but be read as a name.
+fn refuse_false_strokes(cell: Str) {
+  for c in cell.chars {
+    if c is '\u{2502}' | '\u{2503}' | '\u{ff5c}' | '\u{a6}' | '\u{2223}' {
+      fail Problem.false_stroke(c)
+    }
+  }
 }
 
 // Returns the drawing for the frame that follows `above`. `index` is this layer's place in a stack.
