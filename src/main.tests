@@ -175,6 +175,18 @@ test "the original is never replaced, and a failed save is reported" with scenar
   })
 }
 
+test "a sheet that's piped in doesn't replace the file that it came from" with scenarios {
+  original = "frame Ada speech\n1 stand .\n2 | .\n3 wave .\n"
+  with_tool(() => {
+    scenarios.write_file("shot", original)
+    expect run_command("retime - --length 2 -o shot", input: original)
+      == failure(2, "shot already exists, and --out replaces no file when the sheet is -")
+    expect read_file("shot") == original
+    expect run_command("expand shot").stdout
+      == "frame  Ada    speech\n    1  stand  .\n    2  stand  .\n    3  wave   .\n"
+  })
+}
+
 test "whatever fails, the output file is the old one or the whole new one" with scenarios {
   with_tool(() => {
     scenarios.write_file("new", shortened)
