@@ -63,6 +63,11 @@ fn is_source(target: Path, file: cli.FileOrDash, input: Stdin.stat_file) -> Bool
   input is :ok(source) and io.stat(target) is some(found) and found.is_same_file(source)
 }
 
+// These only add to what's printed, though they lead to a file if the shell has sent it to one.
+fn is_standard_stream(target: Path) -> Bool {
+  target.display() is "/dev/stdout" | "/dev/stderr" | "/dev/fd/1" | "/dev/fd/2"
+}
+
 fn run_retime(file: cli.FileOrDash, retiming: Retiming) {
   // Nothing is written unless the request was met, and then it's the revised sheet.
   claim before write(text, _) {
@@ -89,6 +94,17 @@ fn run_retime(file: cli.FileOrDash, retiming: Retiming) {
             and not (found is some(target) and target.is_same_file(source))
         }
       }
+    }
+  }
+
+  // A pipe hides its file, so a sheet of - is saved over no ordinary file at all. The one call that
+  // can replace a file gets only a standard stream, or a name that the disk has said isn't one.
+  claim never uses files except [load, files.read, io.save_new, io.save_or_print]
+  claim before io.save_or_print(destination, _) {
+    if file.path() is none and destination is some(saved) {
+      is_standard_stream(saved)
+        or (last io.stat(saved) returned found
+          and not (found is some(target) and target.kind == :file))
     }
   }
 

@@ -47,6 +47,45 @@ for sheet in shot link hard_link - /dev/stdin; do
   diff expected copy
 done
 
+# A sheet of - replaces no file, wherever it comes from and however the file is named.
+piped() { cat shot | "$PROGRAM" retime - --length 3 "$@"; }
+redirected() { "$PROGRAM" retime - --length 3 "$@" < shot; }
+chained() { "$PROGRAM" retime shot --length 5 | "$PROGRAM" retime - --length 3 "$@"; }
+ln -s link second_link
+cp shot copy
+: > empty
+for source in piped redirected chained; do
+  for target in shot ./shot "$PWD/shot" link second_link hard_link copy empty; do
+    expect_exit 2 "$source" -o "$target"
+    expect_text err 'exists'
+    diff original shot
+    diff original copy
+    diff /dev/null empty
+    diff /dev/null out
+  done
+done
+
+# It's still written to a new file, even through a link, and to a device or a stream.
+ln -s new link_to_new
+for target in new link_to_new; do
+  expect_exit 0 piped -o "$target"
+  diff expected new
+  rm new
+done
+
+expect_exit 0 piped -o /dev/null
+piped -o /dev/stdout | diff expected -
+for stream in /dev/stdout /dev/fd/1 /dev/stderr /dev/fd/2; do
+  expect_exit 0 piped -o "$stream"
+  cat out err | diff expected -
+done
+
+mkfifo fifo
+timeout 60 cat fifo > heard &
+expect_exit 0 piped -o fifo
+wait
+diff expected heard
+
 # Standard input doesn't matter when the sheet is named.
 cp shot copy
 expect_exit 0 "$PROGRAM" retime shot --length 3 -o copy < copy
