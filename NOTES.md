@@ -15,9 +15,6 @@
   and 4. Taking from the longest first would put all of a small cut in the action's slowest part.
 - **Is there a longest shot?** The spec gives none, so none is set. A mistyped `--length` of ten
   million takes 5 GB of memory, where a limit would refuse it at once.
-- **Should `-o` replace a file that's already there?** Taken as yes, unless it's the sheet that's
-  being read. A pipe hides that, so `cat shot | xsheet retime - --length 7 -o shot` replaces the
-  original. Refusing every existing file would stop that, but each retry would need a new name.
 - **Are characters that look alike the same?** Taken as no. An `é` that's typed as one character
   isn't one that's typed as two. Reading them alike would forgive pasted text, but would be a guess.
 - **Should equal turns in the middle of a retimed cycle get brackets?** They're written out, which
@@ -34,6 +31,8 @@
 7. The revised sheet reads back as exactly the retimed frames, with all of my notes.
 8. A note that I wrote beside a frame is still beside that same hold, if any frame of the hold is
    left.
+9. When the sheet is `-`, `-o` never replaces a file that I already had. A sheet that's named is
+   never replaced either.
 
 ## Other rules
 - A drawing that's named again on the next frame is a hold, and is written back as a stroke. A sound
@@ -42,9 +41,10 @@
 - A drawing that's held across the edge of the passage may keep its frame outside it.
 - A passage can't be cut to no frames.
 - The columns of a revised sheet are lined up afresh.
-- `-o` may replace any file except the sheet that's being read, whether that's named or comes by `<`.
-  The system can't say which file that is for a pipe, for `<>` or for input that's already partly
-  read, so those aren't protected. Nor is a sheet that the shell's `>` or `>>` writes to.
+- With a sheet of `-`, `/dev/stdout`, `/dev/stderr`, `/dev/fd/1` and `/dev/fd/2` count as devices,
+  even if the shell has sent them to a file, unless that's the file that comes in by `<`. Any other
+  name that leads to an ordinary file is refused, even an empty one, as with `-o /dev/fd/3 3> new`.
+- A mistake in the sheet is reported first, then an `-o` that can't be replaced, and then a refusal.
 - A stroke below a dot keeps a layer empty. In the speech column it's a mistake.
 - A bracket needs no colons after it. Brackets don't nest.
 - `frame` and `speech` may be in either case. Other names are compared exactly.

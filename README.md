@@ -15,6 +15,21 @@ input.
 The exit code is 1 if a request is refused, 2 for a mistake in the sheet or the command line, and 3
 if the output can't be written.
 
+## What `-o` may replace
+
+With a named sheet, `-o` may replace any file but that sheet. With a sheet of `-`, it replaces no
+ordinary file that already exists, directly or through a link, since a pipe hides where the sheet
+came from. Either slip exits with 2 and leaves the file as it was. A new file or a device is written.
+
+These are still unprotected:
+- A pipe that's given by a name and not as `-`, as in `cat shot | xsheet retime /dev/stdin … -o shot`
+  or `xsheet retime <(cat shot) … -o shot`. That's a named sheet, so `shot` is replaced.
+- An earlier version of a named sheet. `xsheet retime draft … -o shot` replaces `shot`, even if
+  `draft` was made from it.
+- A file that the shell's `>`, `>>` or `1<>` writes to, with no `-o` or with `-o /dev/stdout`. The
+  shell empties `shot` for `> shot` before xsheet starts.
+- If `-o` is a link that leads nowhere yet, a file that another program puts there during the run.
+
 ## The sheet
 
     # Shot 12: Ada walks up and says "Báwo"
@@ -95,6 +110,8 @@ Proved, of the `retime` command, once its options have been parsed:
 - It goes on to write only if the request was met, and what it passes on is the revised sheet.
 - It saves only after the system has said that the target isn't the file that's named as the input,
   or the one that it reports behind standard input. It reports one for `< shot`, but not for a pipe.
+- With a sheet of `-`, it makes a save that could replace a file only after the system has said that
+  the target isn't an ordinary file, or if that's one of four names for standard output and error.
 
 These proofs start from the frames that were read, and stop before the new ones are laid out as
 text. They don't rule out a panic.
@@ -113,7 +130,8 @@ Only tested:
 - Which cycles keep their brackets.
 - Parsing the command line, the messages and the exit codes.
 - The writing itself: that the text reaches `-o` or standard output, that a refusal leaves both
-  alone, and that a crash leaves the output file either old or wholly new.
+  alone, and that a crash leaves the output file either old or wholly new. Also that those four
+  names replace nothing, and that of two sheets of `-` saved to one new name at once, one is refused.
 
 The sheet is held in memory. A million frames of four layers take about a second and 600 MB. A
 `--length` that needs more memory than there is ends the program before anything is written, with

@@ -49,18 +49,40 @@ fn load(file: cli.FileOrDash) -> Sheet {
   }
 }
 
-fn write(text: Str, out: Path?) {
-  io.save_or_print(out, add => add(text)) catch e { fail write_failure(e) }
+// With `must_be_new`, the save itself refuses a file that has appeared since the disk was asked.
+fn write(text: Str, out: Path?, must_be_new: Bool = false) {
+  if must_be_new and out is some(target) {
+    io.save_new(target, text) catch e {
+      fail if e.reason is :exists { already_exists(target) } else { write_failure(e) }
+    }
+  } else {
+    io.save_or_print(out, add => add(text)) catch e { fail write_failure(e) }
+  }
 }
 
 fn write_failure(error: io.Error) -> Failure {
   Failure { outcome: :write_failed, message: "can't write {error.unquoted()}" }
 }
 
-// Whether `target` is the file that's named, or else the one that standard input comes from.
-fn is_source(target: Path, file: cli.FileOrDash, input: Stdin.stat_file) -> Bool {
-  if file.path() is some(source) { return io.is_same_file(source, target) }
-  input is :ok(source) and io.stat(target) is some(found) and found.is_same_file(source)
+fn already_exists(target: Path) -> Failure {
+  message = "{target.display()} already exists, and --out replaces no file when the sheet is -"
+  Failure { outcome: :bad_input, message }
+}
+
+// Dropped frames can't be recovered, so the original is never replaced. A pipe hides which file
+// that is, so a sheet of - replaces none.
+fn check_target(target: Path, file: cli.FileOrDash, input: Stdin.stat_file) {
+  is_source = if file.path() is some(source) {
+    io.is_same_file(source, target)
+  } else {
+    found = io.stat(target) else return
+    if found.kind == :file and not is_standard_stream(target) { fail already_exists(target) }
+    input is :ok(source) and found.is_same_file(source)
+  }
+
+  if is_source {
+    fail Failure { outcome: :bad_input, message: "--out is the sheet that's being read" }
+  }
 }
 
 // These only add to what's printed, though they lead to a file if the shell has sent it to one.
@@ -70,15 +92,15 @@ fn is_standard_stream(target: Path) -> Bool {
 
 fn run_retime(file: cli.FileOrDash, retiming: Retiming) {
   // Nothing is written unless the request was met, and then it's the revised sheet.
-  claim before write(text, _) {
+  claim before write(text, _, _) {
     last retime returned revised and text == writer.shorthand(revised)
   }
 
   claim if succeeds { write returned _ }
-  claim never uses files except [load, io.is_same_file, io.stat, write]
+  claim never uses files except [load, io.exists, io.is_same_file, io.stat, write]
 
   // A save goes ahead only once the disk has said that its target isn't the original.
-  claim before write(_, destination) {
+  claim before write(_, destination, _) {
     if file.path() is some(source) and destination is some(saved) {
       last io.is_same_file(source, saved) returned false
     }
@@ -86,7 +108,7 @@ fn run_retime(file: cli.FileOrDash, retiming: Retiming) {
 
   // The same goes for a file that standard input comes from, which is only known until it's read.
   claim before load(_) { file.path() is not none or Stdin.stat_file called }
-  claim before write(_, destination) {
+  claim before write(_, destination, _) {
     if file.path() is none and destination is some(saved) {
       any Stdin.stat_file returned input {
         if input is :ok(source) {
@@ -124,12 +146,13 @@ fn run_retime(file: cli.FileOrDash, retiming: Retiming) {
   input = Stdin.stat_file()
   sheet = load(file)
   out = retiming.out?.path()
-
-  // Dropped frames can't be recovered, so the original is never replaced.
+  var must_be_new = false
   if out is some(target) {
-    is_same = is_source(target, file, input) catch e { fail write_failure(e) }
-    if is_same {
-      fail Failure { outcome: :bad_input, message: "--out is the sheet that's being read" }
+    {
+      must_be_new = file.path() is none and not io.exists(target)
+      check_target(target, file, input)
+    } catch io.Error(e) {
+      fail write_failure(e)
     }
   }
 
@@ -140,7 +163,7 @@ fn run_retime(file: cli.FileOrDash, retiming: Retiming) {
     fail Failure { outcome: :refused, message: explain(refusal, request, sheet.frames.size) }
   }
 
-  write(writer.shorthand(revised), out)
+  write(writer.shorthand(revised), out, must_be_new)
 }
 
 fn explain(refusal: Refusal, request: Request, frame_count: Size) -> Text {

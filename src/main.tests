@@ -194,6 +194,23 @@ test "whatever fails, the output file is the old one or the whole new one" with 
   })
 }
 
+test "whatever fails, a piped sheet's new file is missing or whole" with scenarios {
+  with_tool(() => {
+    check_all_or_nothing("retime - --length 9 -o new", input: greeting, reads: ["expand new"])
+  })
+}
+
+test "of two piped sheets that are saved to one name at once, only one is" with scenarios {
+  with_tool(
+    () => check_concurrent(
+      "retime - --length 4 -o new",
+      "retime - --length 9 -o new",
+      first_input: greeting,
+      second_input: greeting,
+    )
+  )
+}
+
 table Concurrent | arguments: Str {
   shorten        | "retime shot --length 4 -o new"
   lengthen       | "retime shot --length 9 -o new"

@@ -35,7 +35,7 @@ diff expected revised
 cp shot original
 ln -s shot link
 ln shot hard_link
-for sheet in shot link hard_link - /dev/stdin; do
+for sheet in shot link hard_link /dev/stdin; do
   for target in shot ./shot "$PWD/shot" link hard_link; do
     expect_exit 2 "$PROGRAM" retime "$sheet" --length 3 -o "$target" < shot
     expect_text err 'being read'
@@ -79,6 +79,15 @@ for stream in /dev/stdout /dev/fd/1 /dev/stderr /dev/fd/2; do
   expect_exit 0 piped -o "$stream"
   cat out err | diff expected -
 done
+
+# A stream that the shell has sent to a file adds to it, unless that file is the sheet.
+echo first > log
+piped -o /dev/stdout >> log
+{ echo first; cat expected; } | diff - log
+onto_itself() { redirected -o /dev/stdout >> shot; }
+expect_exit 2 onto_itself
+expect_text err 'being read'
+diff original shot
 
 mkfifo fifo
 timeout 60 cat fifo > heard &
