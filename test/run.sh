@@ -100,6 +100,11 @@ cp shot copy
 expect_exit 0 "$PROGRAM" retime shot --length 3 -o copy < copy
 diff expected copy
 
+printf 'frame Ada speech\n1 stand .\n2 | .\n3 wave .\n' > short
+expect_exit 2 "$PROGRAM" retime short --length 1000001
+expect_text err 1000000
+diff /dev/null out
+
 expect_exit 2 "$PROGRAM" expand missing
 expect_text err 'no such file or folder'
 
