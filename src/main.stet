@@ -143,6 +143,9 @@ fn run_retime(file: cli.FileOrDash, retiming: Retiming) {
       }
   }
 
+  // A mistyped length never reaches the work that would take its memory.
+  claim before retime(_, asked) { asked.length <= 1_000_000 }
+
   input = Stdin.stat_file()
   sheet = load(file)
   out = retiming.out?.path()
