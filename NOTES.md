@@ -13,8 +13,6 @@
 - **Should an odd frame always come from the longest hold?** Taken as no. Odd frames are spread
   along the passage, to keep its pace even, so holds of 2, 3 and 4 frames that lose one become 2, 2
   and 4. Taking from the longest first would put all of a small cut in the action's slowest part.
-- **Is there a longest shot?** The spec gives none, so none is set. A mistyped `--length` of ten
-  million takes 5 GB of memory, where a limit would refuse it at once.
 - **Are characters that look alike the same?** Taken as no. An `é` that's typed as one character
   isn't one that's typed as two. Reading them alike would forgive pasted text, but would be a guess.
 - **Should equal turns in the middle of a retimed cycle get brackets?** They're written out, which

@@ -10,7 +10,7 @@ while keeping its speech in step. Build it with `stet release -o out/xsheet`.
 `expand` prints a table that names every drawing and sound on every frame. `retime` makes the frames
 from `--from` to `--to`, both included, last for `--length` frames. Without those two, the passage
 is the whole sheet. It prints the revised sheet, or saves it with `-o`. A sheet of `-` is standard
-input.
+input. `--length` can be at most 1000000, but there's no limit on a sheet that's read.
 
 The exit code is 1 if a request is refused, 2 for a mistake in the sheet or the command line, and 3
 if the output can't be written.
@@ -106,7 +106,8 @@ Proved, of refusals:
 - The length that a refusal offers is the shortest that's possible.
 
 Proved, of the `retime` command, once its options have been parsed:
-- It retimes the sheet that it read, with the passage and the length that were asked for.
+- It retimes the sheet that it read, with the passage and the length that were asked for, and
+  never with a length above 1000000.
 - It goes on to write only if the request was met, and what it passes on is the revised sheet.
 - It saves only after the system has said that the target isn't the file that's named as the input,
   or the one that it reports behind standard input. It reports one for `< shot`, but not for a pipe.
@@ -134,5 +135,5 @@ Only tested:
   names replace nothing, and that of two sheets of `-` saved to one new name at once, one is refused.
 
 The sheet is held in memory. A million frames of four layers take about a second and 600 MB. A
-`--length` that needs more memory than there is ends the program before anything is written, with
+sheet that needs more memory than there is ends the program before anything is written, with
 code 102 unless the system kills it first.

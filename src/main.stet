@@ -17,11 +17,14 @@ type Command =
 data Retiming {
   from: Frames = 1,  // the passage's first frame
   to: Frames?,       // its last frame, if that isn't the sheet's last
-  length: Frames,    // how many frames it should last
+  length: Length,    // how many frames it should last
   out: cli.File?,    // save the revised sheet here, in place of printing it
 } where from <= (to else from), "--from is after --to"
 
 type Frames = Int where 1 <= it <= Size.largest(), "must be at least 1, and not too large"
+
+// That's over eleven hours of film, so any more is a slip, and one that would take gigabytes.
+type Length = Frames where it <= 1_000_000, "can't be more than 1000000"
 
 Command is cli.Cli
 

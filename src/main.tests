@@ -165,6 +165,15 @@ test "a number that's out of range is explained" with scenarios {
   })
 }
 
+test "a length above a million is a mistake, and nothing is written" with scenarios {
+  length = each(1_000_001, 10_000_000, 4_294_967_297, 999_999_999_999)
+  with_tool(() => {
+    expect run_command("retime shot --length {length} -o new")
+      == failure(2, "--length: can't be more than 1000000 (see --help)")
+    expect read_file("new") is none
+  })
+}
+
 test "the original is never replaced, and a failed save is reported" with scenarios {
   with_tool(() => {
     expect run_command("retime shot --length 4 -o ./shot")

@@ -1,5 +1,6 @@
 #!/bin/sh
-# Runs a sheet of 240,000 frames, which is over two hours of film, through each command.
+# Runs a sheet of 240,000 frames, which is over two hours of film, through each command, and then
+# the longest length.
 set -eu
 
 awk 'BEGIN {
@@ -24,3 +25,14 @@ for length in 150001 500001; do
     [ "$(order before $column | cksum)" = "$(order after $column | cksum)" ]
   done
 done
+
+# The longest length is allowed.
+printf 'frame Ada speech\n1 stand .\n2 | .\n3 wave .\n' | "$PROGRAM" retime - --length 1000000 -o long
+"$PROGRAM" expand long > after
+[ "$(wc -l < after)" -eq 1000001 ]
+[ "$(order after 2 | paste -s -d ' ' -)" = 'Ada stand wave' ]
+
+# The limit isn't on a sheet that's written or read, or on its frame numbers.
+"$PROGRAM" retime long --from 1000000 --length 2 -o longer
+"$PROGRAM" retime longer --from 1000001 --to 1000001 --length 2 > longest
+[ "$(wc -l < longest)" -eq 1000003 ]
