@@ -1,22 +1,7 @@
 # Notes
 
 ## Open questions about the spec
-- **How is a sheet written down?** The spec gives no file format, so this program has its own, in
-  plain text. README.md describes it.
-- **Does speech keep its frame numbers?** It can't, once the frames before it have changed in
-  number. "In step" is taken to mean that each sound keeps its length and its drawings. Pauses are
-  retimed like any other hold, so the recording has to be cut at the pauses to match.
-- **May layers be retimed apart?** Taken as no. Whole frames are repeated or dropped, so a hand
-  never slips off the cup that's drawn on another layer.
-- **May a cycle be shortened by leaving out a turn?** Taken as no. Each time that a drawing comes
-  round counts as a drawing that has to keep a frame.
-- **Should an odd frame always come from the longest hold?** Taken as no. Odd frames are spread
-  along the passage, to keep its pace even, so holds of 2, 3 and 4 frames that lose one become 2, 2
-  and 4. Taking from the longest first would put all of a small cut in the action's slowest part.
-- **Are characters that look alike the same?** Taken as no. An `é` that's typed as one character
-  isn't one that's typed as two. Reading them alike would forgive pasted text, but would be a guess.
-- **Should equal turns in the middle of a retimed cycle get brackets?** They're written out, which
-  shows the same drawings but is longer to read.
+None.
 
 ## Rules that must always hold
 1. A retimed passage has exactly the number of frames that I asked for, or I'm refused and nothing
@@ -49,3 +34,14 @@
 - A control character other than a tab is a mistake, even in a note.
 - A cell that looks like a dot, a colon or nothing, but has an invisible character such as a
   zero-width space, is a mistake. In any other name, such a character is part of the name.
+
+The owner has decided these, as they're built:
+- A sheet is written in the plain text that README.md describes.
+- All layers are retimed together, by repeating or dropping whole frames.
+- Speech moves with its frames: each sound keeps its length and its drawings, but not its frame
+  numbers. Pauses are retimed like any other hold.
+- A cycle keeps every turn. Each time that a drawing comes round, it has to keep a frame.
+- Odd frames are spread along the passage, and needn't come from the longest hold. So holds of 2, 3
+  and 4 frames that lose one become 2, 2 and 4.
+- An `é` that's typed as one character and one that's typed as two are different names.
+- Equal turns in the middle of a retimed cycle are written out.
