@@ -19,11 +19,12 @@ if the output can't be written.
 
 With a named sheet, `-o` may replace any file but that sheet. With a sheet of `-`, it replaces no
 ordinary file that already exists, directly or through a link, since a pipe hides where the sheet
-came from. Either slip exits with 2 and leaves the file as it was. A new file or a device is written.
+came from. Either slip exits with 2 and leaves the file as it was. A new file or a device is still
+written.
 
 These are still unprotected:
-- A pipe that's given by a name and not as `-`, as in `cat shot | xsheet retime /dev/stdin … -o shot`
-  or `xsheet retime <(cat shot) … -o shot`. That's a named sheet, so `shot` is replaced.
+- A pipe that's given by a name and not as `-`. That's a named sheet, so `shot` is replaced by
+  `cat shot | xsheet retime /dev/stdin … -o shot` and by `xsheet retime <(cat shot) … -o shot`.
 - An earlier version of a named sheet. `xsheet retime draft … -o shot` replaces `shot`, even if
   `draft` was made from it.
 - A file that the shell's `>`, `>>` or `1<>` writes to, with no `-o` or with `-o /dev/stdout`. The
@@ -132,7 +133,8 @@ Only tested:
 - Parsing the command line, the messages and the exit codes.
 - The writing itself: that the text reaches `-o` or standard output, that a refusal leaves both
   alone, and that a crash leaves the output file either old or wholly new. Also that those four
-  names replace nothing, and that of two sheets of `-` saved to one new name at once, one is refused.
+  names replace nothing, and that if two sheets of `-` are saved to one new name at once, one is
+  refused.
 
 The sheet is held in memory. A million frames of four layers take about a second and 600 MB. A
 sheet that needs more memory than there is ends the program before anything is written, with

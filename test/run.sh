@@ -81,9 +81,12 @@ for stream in /dev/stdout /dev/fd/1 /dev/stderr /dev/fd/2; do
 done
 
 # A stream that the shell has sent to a file adds to it, unless that file is the sheet.
-echo first > log
-piped -o /dev/stdout >> log
-{ echo first; cat expected; } | diff - log
+for stream in /dev/stdout /dev/fd/1 /dev/stderr /dev/fd/2; do
+  echo first > log
+  piped -o "$stream" >> log 2>&1
+  { echo first; cat expected; } | diff - log
+done
+
 onto_itself() { redirected -o /dev/stdout >> shot; }
 expect_exit 2 onto_itself
 expect_text err 'being read'
