@@ -8,14 +8,19 @@ None.
    is written.
 2. Every drawing keeps at least one frame, and its place in the order of its layer.
 3. A frame with speech is never stretched or dropped, and still shows the same drawings.
-4. The frames before and after the passage show what they showed before.
-5. I'm refused only when no way of repeating or dropping frames would keep these rules.
+4. The frames before and after the passage show what they showed before. With `--keep-sync`, its
+   rests may change length, and each keeps two frames or more. Nothing else outside it changes.
+5. Without `--keep-sync`, I'm refused only when no way of repeating or dropping frames would keep
+   these rules. With it, every length in the range that a refusal gives is accepted, up to the limit
+   on `--length`, and no other is.
 6. A sheet means what I wrote: a mistake in it is reported with its line, and is never guessed at.
 7. The revised sheet reads back as exactly the retimed frames, with all of my notes.
 8. A note that I wrote beside a frame is still beside that same hold, if any frame of the hold is
    left.
 9. When the sheet is `-`, `-o` never replaces a file that I already had. A sheet that's named is
    never replaced either.
+10. With `--keep-sync`, every sound is on the same frame numbers, with the same drawings, and the
+    sheet has as many frames as before.
 
 ## Other rules
 - A drawing that's named again on the next frame is a hold, and is written back as a stroke. A sound
@@ -34,12 +39,17 @@ None.
 - A control character other than a tab is a mistake, even in a note.
 - A cell that looks like a dot, a colon or nothing, but has an invisible character such as a
   zero-width space, is a mistake. In any other name, such a character is part of the name.
+- With `--keep-sync`, the split that's nearest to the proportion of the lead-in and the tail is the
+  one that's fewest frames away from their exact shares of the change.
+- The range in a `--keep-sync` refusal is what the sheet allows, even where that's above the limit
+  on `--length`. Its wording is fixed, so one frame is `must stay at 1 frames`.
+- The lines about rests that changed have no `xsheet:` in front, since they aren't errors.
 
 The owner has decided these, as they're built:
 - A sheet is written in the plain text that README.md describes.
 - All layers are retimed together, by repeating or dropping whole frames.
-- Speech moves with its frames: each sound keeps its length and its drawings, but not its frame
-  numbers. Pauses are retimed like any other hold.
+- Without `--keep-sync`, speech moves with its frames: each sound keeps its length and its drawings,
+  but not its frame numbers. Pauses are retimed like any other hold.
 - A cycle keeps every turn. Each time that a drawing comes round, it has to keep a frame.
 - Odd frames are spread along the passage, and needn't come from the longest hold. So holds of 2, 3
   and 4 frames that lose one become 2, 2 and 4.
