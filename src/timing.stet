@@ -91,10 +91,7 @@ pub fn plan(frames: [Frame], layer_count: Size, request: Request) -> List<Int> {
   }
 
   if request.end > frames.size { fail Refusal.past_the_end }
-  is_free = List.filled_by(
-    frames.size,
-    at => request.start <= at < request.end and not frames[at].is_spoken(),
-  )
+  is_free = free_frames(frames, request.start, request.end)
   size = request.end - request.start
   if request.length >= size { return lengthen(is_free, request.length - size) }
 
@@ -121,6 +118,17 @@ pub fn plan(frames: [Frame], layer_count: Size, request: Request) -> List<Int> {
   proof no_plan_is_shorter(frames, layer_count, request, is_free, is_spare, shortest)
   if request.length < shortest { fail Refusal.too_short(shortest) }
   shorten(favor_pictures(frames, layer_count, is_hold, is_spare), is_hold, surplus)
+}
+
+// How many of the frames in `start..end` can be dropped, while each column up to `last_column`
+// keeps its order.
+pub fn spare_count(frames: [Frame], last_column: Size, start: Size, end: Size) -> Size {
+  spare_frames(frames, last_column, free_frames(frames, start, end)).count(spare => spare)
+}
+
+// Only the passage's silent frames may be repeated or dropped.
+fn free_frames(frames: [Frame], start: Size, end: Size) -> List<Bool> {
+  List.filled_by(frames.size, at => start <= at < end and not frames[at].is_spoken())
 }
 
 // Every free frame gets an equal share, so holds keep their proportions.
