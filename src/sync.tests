@@ -33,6 +33,36 @@ test "a passage in the middle of a hold keeps a frame, and has a rest on each si
   expect retimed(columns, 4, 5, 5) fails Refusal.out_of_range(1, 4)
 }
 
+test "a passage's speech doesn't change, and nor do the pauses inside it" {
+  columns: List<Str> = ["a | | s | | t | b | |", ". . . ba . . . wo . . ."]
+  expect retimed(columns, 4, 8, each(4, 6)) fails Refusal.out_of_range(5, 5)
+}
+
+test "the lead-in and the tail share a change in proportion, and a tie goes to the tail" {
+  columns: List<Str> = ["a | | | | x | s y | b | | | |", ". . . . . . . ba . . . . . . ."]
+  expect retimed(columns, 6, 10, 6) == "a a a a a x x s y y y b b b b"
+  expect retimed(columns, 6, 10, 4) == "a a a a a x x s y b b b b b b"
+  expect retimed(columns, 6, 9, 5) == "a a a a x x x s y y b b b b b"
+  expect retimed(columns, 6, 9, 7) == "a a a x x x x s y y y b b b b"
+}
+
+test "the lead-in trades only with the side before, and the tail only with the side after" {
+  columns: List<Str> = ["a | x | s y | b | | | |", ". . . . ba . . . . . . ."]
+  expect retimed(columns, 3, 7, 8) == "a a x x s y y y y y b b"
+  expect retimed(columns, 3, 7, 9) fails Refusal.out_of_range(4, 8)
+  expect retimed(columns, 3, 5, 4) fails Refusal.out_of_range(3, 3)
+}
+
+test "pictures come before proportion" {
+  columns: List<Str> = [
+    "a | | x | y | z s t | b | |",
+    "p | | q r | u | | | | | | |",
+    ". . . . . . . . ba . . . . .",
+  ]
+  expect retimed(columns, 4, 11, 7) == "a a a x x y y z s t b b b b"
+  expect retimed(columns, 4, 11, 6) == "a a a a x y y z s t b b b b"
+}
+
 test "a passage has to be on the sheet" {
   expect retimed(["a b", ". ."], 2, 3, 2) fails Refusal.past_the_end
 }
