@@ -1,4 +1,7 @@
-import ./samples { sheet_of }
+import random
+import ./model
+import ./samples { Beat, Shot, sheet_of }
+import ./sync_model
 
 // Retimes frames `from` to `to`, counted from 1, and returns the first layer, as in "a a b".
 fn retimed(columns: [Str], from: Size, to: Size, length: Size) -> Text {
@@ -65,4 +68,69 @@ test "pictures come before proportion" {
 
 test "a passage has to be on the sheet" {
   expect retimed(["a b", ". ."], 2, 3, 2) fails Refusal.past_the_end
+}
+
+// Tries every length on a passage, up to one that's longer than the sheet.
+fn check_every_length(frames: [Frame], start: Size, end: Size) {
+  layer_count = frames[0].stack.size
+  outcomes = List.filled_by(frames.size + 1, at => sync_model.retimed(frames, start, end, at + 1))
+  least = 1 + (outcomes.find_where(each => each is not none) else panic("no length is possible"))
+  greatest = least + outcomes.count(each => each is not none) - 1
+  for at, outcome in outcomes {
+    request = Request { start, end, length: at + 1 }
+    expect (outcome is not none) == (least <= request.length <= greatest)
+    expected = outcome else {
+      expect plan(frames, layer_count, request) fails Refusal.out_of_range(least, greatest)
+      continue
+    }
+
+    planned = plan(frames, layer_count, request)
+    expect planned.copies == expected.copies
+    expect planned.changes.map(rest => (Int(rest.start), Int(rest.end), rest.length))
+      == expected.changed.map(rest => (rest.start, rest.end, rest.length))
+
+    // These don't go by the model, so they'd notice a slip that it shares.
+    after = timing.apply(frames, planned.copies)
+    expect planned.copies[start..end].sum() == request.length
+    expect sync_model.is_in_sync(frames, after)
+    expect model.keeps_the_rules(frames, after, 0, frames.size)
+  }
+}
+
+type ShortShot = Shot where it.beats.size <= 10
+
+test "every request on a short shot gets the model's answer" (shot: ShortShot) {
+  frames = shot.sheet().frames
+  for start in 0..frames.size {
+    for end in start + 1..=frames.size { check_every_length(frames, start, end) }
+  }
+}
+
+// Frames on which two layers often change, and seldom together.
+fn busy_beats(edit rng: random.Rng) -> List<Beat> {
+  List.filled_by(rng.below(7), _ => {
+    drawn = rng.below(3)
+    if drawn == 0 { Beat.pause } else { :draw_and_say(drawn, none) }
+  })
+}
+
+// Holds of up to five frames. The first may go on from above, and a few are cut by a sound.
+fn calm_beats(edit rng: random.Rng) -> List<Beat> {
+  var beats = List.filled(rng.below(4), Beat.pause)
+  for _ in 0..rng.below(4) {
+    beats.push(if rng.below(8) == 0 { :say(:wo) } else { :draw_and_say(1 + rng.below(3), none) })
+    beats.grow_by(rng.below(5), :pause)
+  }
+
+  beats
+}
+
+// A drawn Shot seldom has several rests on each side of a passage whose pictures are at risk.
+test "a busy passage among rests gets the model's answer" (seed: u64) {
+  var rng = random.new(seed)
+  before = calm_beats(edit rng)
+  speech: List<Beat> = each([:pause], [:say(:ba)], [:say(:ba), :pause, :pause, :pause, :say(:wo)])
+  passage = busy_beats(edit rng) + speech + busy_beats(edit rng)
+  shot = Shot { layer_count: 2, beats: before + passage + calm_beats(edit rng) }
+  check_every_length(shot.sheet().frames, before.size, before.size + passage.size)
 }
