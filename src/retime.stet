@@ -1,7 +1,9 @@
 // Makes the revised sheet, by moving all that's written on the old one to its new frames.
 import ./proofs/copies as lemmas { copied }
 import ./proofs/order { order_is_kept, order_of, pictures_are_a_column, pictures_of }
+import ./rests { Change }
 import ./sheet { Cycle, Frame, Layer, Note, Sheet, show_the_same }
+import ./sync
 import ./timing { Refusal, Request, is_valid_plan, passage_length }
 
 pub fn retime(sheet: Sheet, request: Request) -> Sheet {
@@ -80,7 +82,8 @@ pub fn retime(sheet: Sheet, request: Request) -> Sheet {
   }
 
   copies = timing.plan(sheet.frames, sheet.layers.size, request)
-  frames = timing.apply(sheet.frames, copies)
+  revised = revise(sheet, copies)
+  spec frames = revised.frames
   proof lemmas.size_is_the_sum(sheet.frames, copies, copies.size)
   proof lemmas.single_copies_change_nothing(sheet.frames, copies, 0, request.start)
   proof lemmas.single_copies_change_nothing(sheet.frames, copies, request.end, copies.size)
@@ -107,6 +110,28 @@ pub fn retime(sheet: Sheet, request: Request) -> Sheet {
     prove is_valid_plan(sheet.frames, sheet.layers.size + 1, request, other)
   }
 
+  revised
+}
+
+// A revised sheet, and the rests that made up for its passage's new length.
+pub data Synced { sheet: Sheet, changes: List<Change> }
+
+// Retimes a passage without moving any sound.
+pub fn retime_in_sync(sheet: Sheet, request: Request) -> Synced {
+  plan = sync.plan(sheet.frames, sheet.layers.size, request)
+  Synced { sheet: revise(sheet, plan.copies), changes: plan.changes }
+}
+
+// Makes `copies[at]` copies of each frame, and moves the brackets and the notes to match.
+fn revise(sheet: Sheet, copies: [Int]) -> Sheet {
+  proved require copies.size == sheet.frames.size, every count in copies { count >= 0 }
+
+  claim result.frames == copied(sheet.frames, copies, copies.size)
+  claim notes_follow(sheet, copies, result.notes)
+  claim notes_stay_in_their_holds(sheet, copies, result.notes)
+  claim result.layers.map(layer => layer.name) == sheet.layers.map(layer => layer.name)
+
+  frames = timing.apply(sheet.frames, copies)
   positions = new_positions(copies)
   var layers = List<Layer>()
   for index, layer in sheet.layers {

@@ -1,6 +1,7 @@
 import ./model
 import ./reader
 import ./samples { Ends, Sample, sheet_of }
+import ./sync_model
 import ./writer
 
 fn revised_text(text: Str, request: Request) -> Text {
@@ -189,4 +190,49 @@ test "asking for the same length changes nothing" (sample: Sample) {
   sheet = sample.sheet()
   expect retime(sheet, Request { start: 0, end: sheet.frames.size, length: sheet.frames.size })
     == sheet
+}
+
+fn synced_text(text: Str, request: Request) -> Text {
+  writer.shorthand(retime_in_sync(reader.parse(text), request).sheet)
+}
+
+test "a rest that's cut at the end of the sheet keeps its notes" {
+  text = "frame A speech\n1 x .\n2 a .\n3 | .\n# still\n4 | . # out\n# foot"
+  expect synced_text(text, Request { start: 0, end: 1, length: 2 }) == """
+    frame  A  speech
+        1  x  .
+        2  |  .
+        3  a  .
+        4  |  .       # out
+    # still
+    # foot
+
+    """
+}
+
+test "a rest inside a cycle can give frames, and what still repeats keeps a bracket" {
+  cells = "x [a | | b] : : : : : : : :"
+  sheet = sheet_of([cells, ". ".repeat(13)])
+  text = writer.shorthand(retime_in_sync(sheet, Request { start: 0, end: 1, length: 2 }).sheet)
+  expect text.lines()[1..].map(line => Text(line.words().list()[1])).join(" ")
+    == "x | [a | b a] : : : : : : :"
+}
+
+test "a sheet that's kept in sync reads back, with each note on its row" (
+  sample: Sample,
+  ends: Ends,
+) {
+  sheet = sample.sheet()
+  notes = model.notes_of(sample.text())
+  (start, end) = ends.within(sheet.frames.size)
+  for length in 1..=sheet.frames.size {
+    outcome = sync_model.retimed(sheet.frames, start, end, length) else continue
+    text = synced_text(sample.text(), Request { start, end, length })
+    expect model.line_of_mistake(text) is none
+    expect model.frames_of(text) == timing.apply(sheet.frames, outcome.copies)
+
+    rows = old_rows(outcome.copies)
+    moved = notes.map(note => Note { ..note, row: row_for(note, sheet.frames, rows) })
+    expect model.notes_of(text) == moved.sorted_by(note => (note.row, note.is_beside))
+  }
 }
