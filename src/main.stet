@@ -3,8 +3,10 @@ import cli
 import io
 import system { Stdin }
 import ./reader
-import ./retime { retime }
+import ./rests { Change }
+import ./retime { retime, retime_in_sync }
 import ./sheet { Sheet }
+import ./sync
 import ./timing { Refusal, Request }
 import ./writer
 
@@ -18,6 +20,7 @@ data Retiming {
   from: Frames = 1,  // the passage's first frame
   to: Frames?,       // its last frame, if that isn't the sheet's last
   length: Length,    // how many frames it should last
+  keep_sync: Bool,   // keep each sound on its frames, and let nearby holds make up the difference
   out: cli.File?,    // save the revised sheet here, in place of printing it
 } where from <= (to else from), "--from is after --to"
 
@@ -29,7 +32,11 @@ type Length = Frames where it <= 1_000_000, "can't be more than 1000000"
 Command is cli.Cli
 
 Retiming is cli.Cli {
-  from as "--from FRAME", to as "--to FRAME", length as "--length FRAMES", out as "-o --out FILE"
+  from as "--from FRAME",
+  to as "--to FRAME",
+  length as "--length FRAMES",
+  keep_sync as "--keep-sync",
+  out as "-o --out FILE"
 }
 
 table Outcome  | exit_code: u8 {
@@ -96,7 +103,16 @@ fn is_standard_stream(target: Path) -> Bool {
 fn run_retime(file: cli.FileOrDash, retiming: Retiming) {
   // Nothing is written unless the request was met, and then it's the revised sheet.
   claim before write(text, _, _) {
-    last retime returned revised and text == writer.shorthand(revised)
+    if retiming.keep_sync {
+      last retime_in_sync returned synced and text == writer.shorthand(synced.sheet)
+    } else {
+      last retime returned revised and text == writer.shorthand(revised)
+    }
+  }
+
+  // The rests are reported only once the sheet is written.
+  claim before report(changes) {
+    write returned _ and last retime_in_sync returned synced and changes == synced.changes
   }
 
   claim if succeeds { write returned _ }
@@ -135,19 +151,16 @@ fn run_retime(file: cli.FileOrDash, retiming: Retiming) {
 
   // What's retimed is the sheet that was read, and the passage and length that were asked for.
   claim before retime(given, asked) {
-    last load returned loaded
-      and given == loaded
-      and asked.start + 1 == retiming.from
-      and asked.length == retiming.length
-      and if retiming.to is some(to) {
-        asked.end == to
-      } else {
-        asked.end == given.frames.size or retiming.from > given.frames.size
-      }
+    last load returned loaded and given == loaded and is_as_asked(asked, retiming, given)
+  }
+
+  claim before retime_in_sync(given, asked) {
+    last load returned loaded and given == loaded and is_as_asked(asked, retiming, given)
   }
 
   // A mistyped length never reaches the work that would take its memory.
   claim before retime(_, asked) { asked.length <= 1_000_000 }
+  claim before retime_in_sync(_, asked) { asked.length <= 1_000_000 }
 
   input = Stdin.stat_file()
   sheet = load(file)
@@ -165,11 +178,36 @@ fn run_retime(file: cli.FileOrDash, retiming: Retiming) {
   // With no --to, a --from that's past the end makes a passage that's refused for that reason.
   end = retiming.to else max(sheet.frames.size, retiming.from)
   request = Request { start: retiming.from - 1, end, length: retiming.length }
-  revised = retime(sheet, request) catch refusal {
-    fail Failure { outcome: :refused, message: explain(refusal, request, sheet.frames.size) }
-  }
+  if retiming.keep_sync {
+    synced = retime_in_sync(sheet, request) catch refusal {
+      fail Failure { outcome: :refused, message: explain_sync(refusal, request, sheet.frames.size) }
+    }
 
-  write(writer.shorthand(revised), out, must_be_new)
+    write(writer.shorthand(synced.sheet), out, must_be_new)
+    report(synced.changes)
+  } else {
+    revised = retime(sheet, request) catch refusal {
+      fail Failure { outcome: :refused, message: explain(refusal, request, sheet.frames.size) }
+    }
+
+    write(writer.shorthand(revised), out, must_be_new)
+  }
+}
+
+spec fn is_as_asked(request: Request, retiming: Retiming, sheet: Sheet) -> Bool {
+  request.start + 1 == retiming.from
+    and request.length == retiming.length
+    and if retiming.to is some(to) {
+      request.end == to
+    } else {
+      request.end == sheet.frames.size or retiming.from > sheet.frames.size
+    }
+}
+
+fn report(changes: [Change]) {
+  if changes.is_empty() { return }
+  lines = changes.map(rest => "frames {rest.start + 1} to {rest.end} now last {rest.length}")
+  io.print_error(lines.join("\n"))
 }
 
 fn explain(refusal: Refusal, request: Request, frame_count: Size) -> Text {
@@ -179,6 +217,22 @@ fn explain(refusal: Refusal, request: Request, frame_count: Size) -> Text {
     :all_spoken => "can't lengthen {passage}: they're all tied to speech"
     :too_short(shortest) => "can't shorten {passage} to {request.length}: "
       + "their drawings and speech need at least {shortest} frames"
+  }
+}
+
+fn explain_sync(refusal: sync.Refusal, request: Request, frame_count: Size) -> Text {
+  match refusal {
+    :past_the_end => explain(:past_the_end, request, frame_count)
+    :out_of_range(least, greatest) => {
+      lengths = if least == greatest {
+        "must stay at {least}"
+      } else {
+        "can last between {least} and {greatest}"
+      }
+
+      "can't retime frames {request.start + 1} to {request.end} to {request.length} and keep sync: "
+        + "the passage {lengths} frames"
+    }
   }
 }
 

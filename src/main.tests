@@ -4,6 +4,7 @@ import server/scenarios {
 }
 import ./model
 import ./samples { Ends, Sample }
+import ./sync_model
 
 const greeting = """
   frame BG Ada speech
@@ -231,4 +232,124 @@ test "two commands at once act as if one ran after the other" (
   second: Concurrent,
 ) with scenarios {
   with_tool(() => check_concurrent(first.arguments, second.arguments))
+}
+
+const reach = """
+  frame Ada speech
+  1 R1 .
+  2 | .
+  3 R2 .
+  4 | .
+  5 T1 .
+  6 | .
+  7 T2 .
+  8 | .
+  9 stand . # settle
+  10 | .
+  11 | .
+  12 | .
+  13 | . # breathe in
+  14 | .
+  15 talk bá # she speaks
+  16 | |
+  17 | .
+  18 | wo
+
+  """
+
+const slower_reach = """
+  frame  Ada    speech
+      1  R1     .
+      2  |      .
+      3  |      .
+      4  |      .
+      5  R2     .
+      6  |      .
+      7  |      .
+      8  |      .
+      9  T1     .
+     10  |      .
+     11  T2     .
+     12  |      .
+     13  stand  .       # settle
+     14  |      .       # breathe in
+     15  talk   bá      # she speaks
+     16  |      |
+     17  |      .
+     18  |      wo
+
+  """
+
+fn with_reach(scene: fn()) {
+  scenarios.run(main, autostart: false, files: [("reach", reach)], scene)
+}
+
+test "--keep-sync prints or saves the sheet, and then says which rests changed" with scenarios {
+  stderr = "frames 9 to 14 now last 2\n"
+  with_reach(() => {
+    expect run_command("retime reach --from 1 --to 4 --length 8 --keep-sync")
+      == CommandResult { stdout: slower_reach, stderr }
+    expect run_command("retime - --to 4 --length 8 --keep-sync -o new", input: reach)
+      == CommandResult { stderr }
+    expect read_file("new") == slower_reach
+    expect run_command("retime new --length 18 --keep-sync")
+      == CommandResult { stdout: slower_reach }
+  })
+}
+
+test "a --keep-sync refusal gives the possible lengths, and writes nothing" with scenarios {
+  with_reach(() => {
+    expect run_command("retime reach --from 1 --to 4 --length 9 --keep-sync") == failure(
+      1,
+      "can't retime frames 1 to 4 to 9 and keep sync: the passage can last between 2 and 8 frames",
+    )
+    expect run_command("retime reach --length 20 --keep-sync -o new") == failure(
+      1,
+      "can't retime frames 1 to 18 to 20 and keep sync: the passage must stay at 18 frames",
+    )
+    expect run_command("retime reach --from 19 --length 2 --keep-sync -o new")
+      == failure(1, "there's no frame 19: the sheet ends at frame 18")
+    expect read_file("new") is none
+  })
+}
+
+test "no rest is reported if the sheet wasn't written" with scenarios {
+  options = "--to 4 --length 8 --keep-sync"
+  with_reach(() => {
+    expect run_command("retime reach {options} -o lost/new")
+      == failure(3, "can't write lost/new: no such file or folder")
+    expect run_command("retime reach {options} -o reach")
+      == failure(2, "--out is the sheet that's being read")
+    expect run_command("retime - {options} -o reach", input: reach)
+      == failure(2, "reach already exists, and --out replaces no file when the sheet is -")
+    expect run_command("retime reach --length 1000001 --keep-sync")
+      == failure(2, "--length: can't be more than 1000000 (see --help)")
+    expect read_file("reach") == reach
+  })
+}
+
+test "with --keep-sync, the saved file is in sync, or the old one is left alone" (
+  sample: Sample,
+  ends: Ends,
+  choice: u8,
+) with scenarios {
+  before = model.frames_of(sample.text())
+  (start, end) = ends.within(before.size)
+  length = max(end - start + Int(choice) % 5 - 2, 1)
+  with_tool(() => {
+    scenarios.write_file("drawn", sample.text())
+    scenarios.write_file("new", "old")
+    result =
+      run_command("retime drawn --from {start + 1} --to {end} --length {length} --keep-sync -o new")
+    saved = read_file("new") else panic("the file is gone")
+    expected = sync_model.retimed(before, start, end, length) else {
+      expect result.exit_code == 1 and saved == "old"
+      return
+    }
+
+    lines =
+      expected.changed.map(rest => "frames {rest.start + 1} to {rest.end} now last {rest.length}\n")
+    expect result == CommandResult { stderr: lines.join("") }
+    expect sync_model.is_in_sync(before, model.frames_of(saved))
+  })
 }

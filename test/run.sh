@@ -108,6 +108,24 @@ expect_exit 2 "$PROGRAM" retime short --length 1000001
 expect_text err 1000000
 diff /dev/null out
 
+# The rests are reported after the sheet, and not if it's lost.
+printf 'frame A speech\n1 x .\n2 a .\n3 | .\n4 | .\n5 | ba\n' > reach
+synced() { "$PROGRAM" retime reach --to 1 --length 2 --keep-sync "$@"; }
+expect_exit 0 synced
+cat out err > expected
+echo 'frames 2 to 4 now last 2' | diff - err
+for stream in /dev/stdout /dev/stderr; do
+  synced -o "$stream" > both 2>&1
+  diff expected both
+done
+
+onto_full_disk() { synced > /dev/full; }
+expect_exit 3 onto_full_disk
+[ "$(grep -c 'now last' err)" -eq 0 ]
+
+expect_exit 0 "$PROGRAM" retime --help
+expect_text out --keep-sync
+
 expect_exit 2 "$PROGRAM" expand missing
 expect_text err 'no such file or folder'
 
