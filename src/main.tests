@@ -3,7 +3,7 @@ import server/scenarios {
   CommandResult, check_all_or_nothing, check_concurrent, read_file, run_command, start_command,
 }
 import ./model
-import ./samples { Ends, Sample }
+import ./samples { Ends, Sample, text_of }
 import ./sync_model
 
 const greeting = """
@@ -352,4 +352,88 @@ test "with --keep-sync, the saved file is in sync, or the old one is left alone"
     expect result == CommandResult { stderr: lines.join("") }
     expect sync_model.is_in_sync(before, model.frames_of(saved))
   })
+}
+
+// Retimes a sheet with --keep-sync. Both sheets are given as their columns, as `text_of` takes
+// them.
+fn check_in_sync(options: Str, old_columns: [Str], new_columns: [Str], stderr: Str) {
+  with_tool(() => {
+    scenarios.write_file("drawn", text_of(old_columns))
+    result = run_command("retime drawn {options} --keep-sync")
+    expect result.exit_code == 0 and result.stderr == stderr
+    expect cells_of(result.stdout) == cells_of(text_of(new_columns))
+  })
+}
+
+fn cells_of(text: Str) -> List<List<Str>> { text.lines().map(line => line.words().list()) }
+
+test "two rests give frames in turn, the longer first" with scenarios {
+  check_in_sync(
+    "--from 6 --to 7 --length 4",
+    [
+      "sit | | | | R1 R2 look | | | T1 | stand | | | | talk |",
+      ". . . . . . . . . . . . . . . . . . bá |",
+    ],
+    [
+      "sit | | | | R1 | R2 | look | | T1 | stand | | | talk |",
+      ". . . . . . . . . . . . . . . . . . bá |",
+    ],
+    "frames 8 to 11 now last 3\nframes 14 to 18 now last 4\n",
+  )
+}
+
+test "the side before gives what the side after can't" with scenarios {
+  check_in_sync(
+    "--from 7 --to 8 --length 10",
+    [
+      "sit | | | | | R1 R2 look | | | T1 | stand | | | | talk |",
+      ". . . . . . . . . . . . . . . . . . . bá |",
+    ],
+    [
+      "sit | | R1 | | | | R2 | | | | look | T1 | stand | talk |",
+      ". . . . . . . . . . . . . . . . . . . bá |",
+    ],
+    "frames 1 to 6 now last 3\nframes 9 to 12 now last 2\nframes 15 to 19 now last 2\n",
+  )
+}
+
+test "the side before takes the frames when only a cycle follows" with scenarios {
+  check_in_sync(
+    "--from 5 --to 10 --length 4",
+    [
+      "sit | | | R1 | | R2 | | [W1 W2] : : : : talk wait | | |",
+      ". . . . . . . . . . . . . . . . bá . . . .",
+    ],
+    [
+      "sit | | | | | R1 | R2 | [W1 W2] : : : : talk wait | | |",
+      ". . . . . . . . . . . . . . . . bá . . . .",
+    ],
+    "frames 1 to 4 now last 6\n",
+  )
+}
+
+test "a lead-in and a tail each take frames from their own side" with scenarios {
+  check_in_sync(
+    "--from 6 --to 12 --length 10",
+    ["sit | | | | R1 | talk | | W1 | stand | | | |", ". . . . . . . bá . wo . . . . . . ."],
+    ["sit | | | R1 | | talk | | W1 | | | stand | |", ". . . . . . . bá . wo . . . . . . ."],
+    "frames 1 to 5 now last 4\nframes 13 to 17 now last 3\n",
+  )
+}
+
+test "a lead-in gives every frame when the tail would lose a picture" with scenarios {
+  check_in_sync(
+    "--from 4 --to 12 --length 7",
+    [
+      "sit | | R1 | | | talk a | b | stand | | |",
+      "wait | | | | | | nod | x | y | z | |",
+      ". . . . . . . bá . . . . . . . .",
+    ],
+    [
+      "sit | | | | R1 | talk a | b | stand | | |",
+      "wait | | | | | | nod | x | y | z | |",
+      ". . . . . . . bá . . . . . . . .",
+    ],
+    "frames 1 to 3 now last 5\n",
+  )
 }

@@ -65,8 +65,10 @@ fn cells_of(passages: [Passage]) -> List<Text> {
   cells
 }
 
-// Builds a sheet from its columns, such as ["a | b", ". ba |"], where the last is the speech.
-pub fn sheet_of(columns: [Str]) -> Sheet {
+pub fn sheet_of(columns: [Str]) -> Sheet { reader.parse(text_of(columns)) }
+
+// Writes a sheet from its columns, such as ["a | b", ". ba |"], where the last is the speech.
+pub fn text_of(columns: [Str]) -> Text {
   var text = "frame"
   for layer in 1..columns.size { text.add(" L{layer}") }
   text.add(" speech\n")
@@ -76,7 +78,7 @@ pub fn sheet_of(columns: [Str]) -> Sheet {
     text.add("\n")
   }
 
-  reader.parse(text)
+  text
 }
 
 // What happens on a frame of a Shot. Holds and silence are common, since they can be retimed.
