@@ -1,4 +1,5 @@
 // Finds the rests on either side of a passage, and decides which of them give or take frames.
+import ./proofs/trades { is_resized, later_frames_move }
 import ./sheet { Frame }
 
 // No rest falls below this many frames, so action on ones and twos has none to give.
@@ -17,17 +18,45 @@ pub type Side {
   rests: List<Rest>,
   spare: List<SpareFrame>,  // in the order that they're given up
 }
+  claim @start <= @end and @spare.all_distinct(frame => frame.at)
+  claim every frame in @spare { @start + 2 <= frame.at < @end }
+
+// Whether frame `at` shows the same as the two above it.
+pub spec fn is_third_or_later(frames: [Frame], at: Int) -> Bool {
+  2 <= at < frames.size
+    and frames[at].stack == frames[at - 1].stack
+    and frames[at].stack == frames[at - 2].stack
+}
+
+// Whether the side was found in these frames.
+pub spec fn Side.is_in(self, frames: [Frame]) -> Bool {
+  @end <= frames.size
+    and every at in @start..@end { frames[at].sound is none }
+    and every frame in @spare { is_third_or_later(frames, frame.at) }
+}
+
+pub spec fn Side.can_spare(self, at: Int) -> Bool {
+  any frame in @spare { frame.at == at }
+}
 
 // The rest that was at `start..end` now lasts for `length` frames.
 pub data Change { start: Size, end: Size, length: Int }
 
 pub fn side_before(frames: [Frame], edge: Size) -> Side {
+  proved require edge <= frames.size
+
+  claim result.end == edge and result.is_in(frames)
+
   var start = edge
   while start > 0 and not frames[start - 1].is_spoken() { start -= 1 }
   side(frames, start, edge, edge)
 }
 
 pub fn side_after(frames: [Frame], edge: Size) -> Side {
+  proved require edge <= frames.size
+
+  claim result.start == edge and result.is_in(frames)
+
   var end = edge
   while end < frames.size and not frames[end].is_spoken() { end += 1 }
   side(frames, edge, end, edge)
@@ -35,6 +64,10 @@ pub fn side_after(frames: [Frame], edge: Size) -> Side {
 
 // `edge` is whichever of `start` and `end` touches the passage.
 fn side(frames: [Frame], start: Size, end: Size, edge: Size) -> Side {
+  proved require start <= end <= frames.size, every at in start..end { frames[at].sound is none }
+
+  claim result.start == start and result.end == end and result.is_in(frames)
+
   rests = rests_in(frames, start, end)
 
   // Cutting the end off whichever rest is then longest, and on a tie nearest, gives this order.
@@ -44,8 +77,19 @@ fn side(frames: [Frame], start: Size, end: Size, edge: Size) -> Side {
 }
 
 fn rests_in(frames: [Frame], start: Size, end: Size) -> List<Rest> {
+  proved require start <= end <= frames.size
+
+  claim are_in_order(result) and every rest in result {
+    start <= rest.start and rest.end <= end and is_still(frames, rest.start, rest.end)
+  }
+
   var rests = List<Rest>(), run_start = start
   for at in start..end {
+    invariant start <= run_start <= at and (at == end or is_still(frames, run_start, at + 1))
+    invariant are_in_order(rests) and every rest in rests {
+      start <= rest.start and rest.end <= run_start and is_still(frames, rest.start, rest.end)
+    }
+
     if at + 1 < end and frames[at + 1].stack == frames[at].stack { continue }
     if at + 1 - run_start > shortest_rest { rests.push(Rest { start: run_start, end: at + 1 }) }
     run_start = at + 1
@@ -54,10 +98,38 @@ fn rests_in(frames: [Frame], start: Size, end: Size) -> List<Rest> {
   rests
 }
 
+spec fn is_still(frames: [Frame], start: Int, end: Int) -> Bool {
+  0 <= start < end <= frames.size
+    and every at in start..end { frames[at].stack == frames[start].stack }
+}
+
+spec fn are_in_order(rests: [Rest]) -> Bool {
+  every later in 0..rests.size {
+    every earlier in 0..later { rests[earlier].end <= rests[later].start }
+  }
+}
+
 fn spare_frames(rests: [Rest]) -> List<SpareFrame> {
+  proved require are_in_order(rests)
+
+  claim result.all_distinct(frame => frame.at)
+  claim every frame in result {
+    any rest in rests { rest.start + 2 <= frame.at < rest.end }
+  }
+
   var spare = List<SpareFrame>()
-  for rest in rests {
+  for index, rest in rests {
+    invariant spare.all_distinct(frame => frame.at)
+    invariant every frame in spare {
+      any i in 0..index { rests[i].start + 2 <= frame.at < rests[i].end }
+    }
+
     for at in rest.start + shortest_rest..rest.end {
+      invariant spare.all_distinct(frame => frame.at) and every frame in spare { frame.at < at }
+      invariant every frame in spare {
+        any i in 0..=index { rests[i].start + 2 <= frame.at < rests[i].end }
+      }
+
       spare.push(SpareFrame { at, rest_length: at + 1 - rest.start })
     }
   }
@@ -74,14 +146,28 @@ pub fn Side.has_a_rest(self) -> Bool { not @spare.is_empty() }
 // Makes the side longer by `change` frames, or shorter if that's negative. `copies` has the number
 // of copies of each of the sheet's frames.
 pub fn Side.resize(self, change: Int, edit copies: [Int]) {
-  require change >= -@spare_count(), change <= 0 or @has_a_rest()
+  proved require change >= -@spare_count(), change <= 0 or @has_a_rest()
+  proved require @end <= copies.size, every at in @start..@end { copies[at] == 1 }
+
+  claim is_resized(old copies, copies, @start, @end, change)
+  claim every at in @start..@end { copies[at] == 1 or (copies[at] >= 0 and @can_spare(at)) }
 
   if change > 0 {
     // The first frame that it would give is the last of its longest rest.
     copies[@spare[0].at] += change
   } else {
-    for frame in @spare[..-change] { copies[frame.at] = 0 }
+    for given in 0..-change {
+      invariant copies.size == (old copies).size and copies.sum() == (old copies).sum() - given
+      invariant every at in 0..copies.size {
+        copies[at] == (old copies)[at]
+          or (copies[at] == 0 and any i in 0..given { @spare[i].at == at })
+      }
+
+      copies[@spare[given].at] = 0
+    }
   }
+
+  proof later_frames_move(old copies, copies, @start, @end, change)
 }
 
 // Returns the rests whose lengths `copies` changes, in the sheet's order.

@@ -1,6 +1,7 @@
 // Makes the revised sheet, by moving all that's written on the old one to its new frames.
 import ./proofs/copies as lemmas { copied }
 import ./proofs/order { order_is_kept, order_of, pictures_are_a_column, pictures_of }
+import ./proofs/trades { no_sound_moves }
 import ./rests { Change }
 import ./sheet { Cycle, Frame, Layer, Note, Sheet, show_the_same }
 import ./sync
@@ -83,7 +84,7 @@ pub fn retime(sheet: Sheet, request: Request) -> Sheet {
 
   copies = timing.plan(sheet.frames, sheet.layers.size, request)
   revised = revise(sheet, copies)
-  spec frames = revised.frames
+  spec frames = copied(sheet.frames, copies, copies.size)
   proof lemmas.size_is_the_sum(sheet.frames, copies, copies.size)
   proof lemmas.single_copies_change_nothing(sheet.frames, copies, 0, request.start)
   proof lemmas.single_copies_change_nothing(sheet.frames, copies, request.end, copies.size)
@@ -96,6 +97,7 @@ pub fn retime(sheet: Sheet, request: Request) -> Sheet {
     order_is_kept(sheet.frames, copies, column)
   }
 
+  prove every frame in frames { frame.stack.size == sheet.layers.size }
   prove every other: [Int] {
     if is_valid_plan(sheet.frames, sheet.layers.size, request, other)
         and passage_length(request, other) == request.length
@@ -108,6 +110,7 @@ pub fn retime(sheet: Sheet, request: Request) -> Sheet {
     pictures_are_a_column(sheet.frames, sheet.layers.size)
     pictures_are_a_column(frames, sheet.layers.size)
     prove is_valid_plan(sheet.frames, sheet.layers.size + 1, request, other)
+    order_is_kept(sheet.frames, copies, sheet.layers.size + 1)
   }
 
   revised
@@ -118,7 +121,56 @@ pub data Synced { sheet: Sheet, changes: List<Change> }
 
 // Retimes a passage without moving any sound.
 pub fn retime_in_sync(sheet: Sheet, request: Request) -> Synced {
+  // The sheet is as long as before. Every sound is on the same frames, with the same drawings.
+  claim if succeeds {
+    result.sheet.frames.size == sheet.frames.size and every at, frame in result.sheet.frames {
+      frame == sheet.frames[at] or (frame.sound is none and sheet.frames[at].sound is none)
+    }
+  }
+
+  // Each layer shows the same drawings in the same order, so none has lost all of its frames.
+  claim if succeeds {
+    every column in 0..=sheet.layers.size {
+      order_of(result.sheet.frames, column) == order_of(sheet.frames, column)
+    }
+  }
+
+  // The passage has exactly the requested length. Outside it only rests change, and each keeps its
+  // first two frames. The notes move as they do without the option.
+  claim if succeeds {
+    any copies: [Int] {
+      sync.changes_only_rests(sheet.frames, request, copies)
+        and result.sheet.frames == copied(sheet.frames, copies, copies.size)
+        and notes_follow(sheet, copies, result.sheet.notes)
+        and notes_stay_in_their_holds(sheet, copies, result.sheet.notes)
+    }
+  }
+
+  claim if succeeds {
+    result.sheet.layers.map(layer => layer.name) == sheet.layers.map(layer => layer.name)
+  }
+
+  // A passage has one range. Every refusal gives it, and just the lengths in it are accepted.
+  claim (fails sync.Refusal.past_the_end) == (request.end > sheet.frames.size)
+  claim if request.end <= sheet.frames.size {
+    range = sync.lengths(sheet.frames, sheet.layers.size, request.start, request.end)
+    succeeds == (range.0 <= request.length <= range.1)
+  }
+
+  claim if fails sync.Refusal.out_of_range(least, greatest) {
+    (least, greatest) == sync.lengths(sheet.frames, sheet.layers.size, request.start, request.end)
+  }
+
   plan = sync.plan(sheet.frames, sheet.layers.size, request)
+  proof lemmas.size_is_the_sum(sheet.frames, plan.copies, plan.copies.size)
+  proof no_sound_moves(sheet.frames, plan.copies, plan.copies.size)
+  prove every column in 0..=sheet.layers.size {
+    order_of(copied(sheet.frames, plan.copies, plan.copies.size), column)
+      == order_of(sheet.frames, column)
+  } by {
+    order_is_kept(sheet.frames, plan.copies, column)
+  }
+
   Synced { sheet: revise(sheet, plan.copies), changes: plan.changes }
 }
 

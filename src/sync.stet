@@ -1,5 +1,7 @@
 // Plans a retiming that moves no sound, by trading frames between the passage and its rests.
-import ./rests { Change, Side }
+import ./proofs/order { keeps_every_exposure }
+import ./proofs/trades { is_resized }
+import ./rests { Change, Side, is_third_or_later }
 import ./sheet { Frame }
 import ./timing { Request }
 
@@ -24,7 +26,57 @@ data Passage { before: Side, shape: Shape, after: Side }
 // How many frames a stretch can lose or gain, by trading with one side.
 data Leeway { shrink: Size, grow: Size }
 
+// Whether frame `at` is in a rest of either side, and isn't one of that rest's first two.
+pub spec fn is_late_in_a_rest(frames: [Frame], request: Request, at: Int) -> Bool {
+  is_third_or_later(frames, at)
+    and (at < request.start or at - 2 >= request.end)
+    and every i in 0..frames.size {
+      if at - 2 <= i < request.start or request.end <= i <= at { frames[i].sound is none }
+    }
+}
+
+// Whether a plan gives the passage its length, and changes only rests outside it.
+pub spec fn changes_only_rests(frames: [Frame], request: Request, copies: [Int]) -> Bool {
+  request.end <= frames.size == copies.size
+    and copies[request.start..request.end].sum() == request.length
+    and every at, count in copies {
+      count == 1
+        or (count >= 0
+          and (request.start <= at < request.end or is_late_in_a_rest(frames, request, at)))
+    }
+}
+
+// The range that a refusal gives. Claims use this to say that it never depends on the length asked.
+pub fn lengths(frames: [Frame], layer_count: Size, start: Size, end: Size) -> (Int, Int) {
+  require start < end <= frames.size
+
+  claim 1 <= result.0 <= end - start <= result.1
+
+  Passage(frames, layer_count, start, end).lengths()
+}
+
 pub fn plan(frames: [Frame], layer_count: Size, request: Request) -> Plan {
+  claim if succeeds { changes_only_rests(frames, request, result.copies) }
+  claim if succeeds {
+    result.copies.sum() == frames.size and every at, frame in frames {
+      if frame.sound is not none { result.copies[at] == 1 and result.copies[..at].sum() == at }
+    }
+  }
+
+  claim if succeeds {
+    every column in 0..=layer_count { keeps_every_exposure(frames, result.copies, column) }
+  }
+
+  claim (fails Refusal.past_the_end) == (request.end > frames.size)
+  claim if request.end <= frames.size {
+    range = lengths(frames, layer_count, request.start, request.end)
+    succeeds == (range.0 <= request.length <= range.1)
+  }
+
+  claim if fails Refusal.out_of_range(low, high) {
+    (low, high) == lengths(frames, layer_count, request.start, request.end)
+  }
+
   if request.end > frames.size { fail Refusal.past_the_end }
   passage = Passage(frames, layer_count, request.start, request.end)
   (least, greatest) = passage.lengths()
@@ -36,6 +88,8 @@ pub fn plan(frames: [Frame], layer_count: Size, request: Request) -> Plan {
   late = change - early
 
   var copies = List.filled(frames.size, 1)
+  prove every column in 0..=layer_count { keeps_every_exposure(frames, copies, column) }
+  prove every at in 0..=copies.size { copies[..at].sum() == at }
   match passage.shape {
     :silent(whole) => whole.resize(frames, layer_count, change, edit copies)
     :spoken(lead_in, tail) => {
@@ -44,13 +98,45 @@ pub fn plan(frames: [Frame], layer_count: Size, request: Request) -> Plan {
     }
   }
 
+  spec inside = copies
+  prove inside[..request.start].sum() == request.start
+  prove inside[..request.end].sum() == request.end + change
+  prove inside[..frames.size].sum() == frames.size + change
   passage.before.resize(-early, edit copies)
+  prove copies[..request.start].sum() == request.start - early
+  prove copies[..request.end].sum() == request.end + late
+  prove copies[..frames.size].sum() == frames.size + late
   passage.after.resize(-late, edit copies)
+  prove every at in 0..copies.size {
+    copies[at] == inside[at]
+      or (copies[at] >= 0 and inside[at - 1] == 1 and is_late_in_a_rest(frames, request, at))
+  }
+
+  prove every column in 0..=layer_count { keeps_every_exposure(frames, copies, column) } by {
+    trades.repeats_can_go(frames, column, inside, copies, frames.size)
+  }
+
+  prove copies[..request.start].sum() == request.start - early
+  prove copies[..request.end].sum() == request.end + late
+  prove copies[..frames.size].sum() == frames.size
   changes = passage.before.changes(copies) + passage.after.changes(copies)
   Plan { copies, changes }
 }
 
 fn Passage.new(frames: [Frame], layer_count: Size, start: Size, end: Size) -> Passage {
+  proved require start < end <= frames.size
+
+  claim result.before.end == start and result.before.is_in(frames)
+  claim result.after.start == end and result.after.is_in(frames)
+  claim match result.shape {
+    :silent(whole) => whole.start == start and whole.end == end and whole.is_in(frames, layer_count)
+    :spoken(lead_in, tail) => start == lead_in.start
+      and lead_in.end < tail.start
+      and tail.end == end
+      and lead_in.is_in(frames, layer_count)
+      and tail.is_in(frames, layer_count)
+  }
+
   var lead_in_end = start, tail_start = end
   while lead_in_end < end and not frames[lead_in_end].is_spoken() { lead_in_end += 1 }
   while tail_start > lead_in_end and not frames[tail_start - 1].is_spoken() { tail_start -= 1 }
@@ -91,6 +177,13 @@ fn Passage.leeways(self) -> (Leeway, Leeway) {
 
 // How much of a possible change in its length is traded with the side before.
 fn Passage.early_share(self, change: Int) -> Int {
+  proved require @before.end <= @after.start
+  proved require @lengths().0 <= @after.start - @before.end + change <= @lengths().1
+
+  claim @leeways().0.allows(result) and @leeways().1.allows(change - result)
+  claim min(change, 0) <= result <= max(change, 0)
+  claim if @shape is :silent(whole) { change >= -whole.spare }
+
   (early, late) = @leeways()
   least = change - late.nearest_to(change)
   :spoken(lead_in, tail) = @shape else return least
@@ -107,6 +200,10 @@ fn Passage.early_share(self, change: Int) -> Int {
 }
 
 fn Stretch.new(frames: [Frame], layer_count: Size, start: Size, end: Size) -> Stretch {
+  proved require start <= end <= frames.size, every at in start..end { frames[at].sound is none }
+
+  claim result.start == start and result.end == end and result.is_in(frames, layer_count)
+
   if start == end { return Stretch { start, end, spare: 0, holds: 0 } }
 
   // It keeps a frame, even if all that it shows is also shown outside it.
@@ -116,6 +213,15 @@ fn Stretch.new(frames: [Frame], layer_count: Size, start: Size, end: Size) -> St
   Stretch { start, end, spare, holds: timing.spare_count(frames, layer_count + 1, start, end) }
 }
 
+// Whether the stretch was found in these frames.
+spec fn Stretch.is_in(self, frames: [Frame], layer_count: Size) -> Bool {
+  @start <= @end <= frames.size
+    and every at in @start..@end { frames[at].sound is none }
+    and (@spare == 0
+      or (@spare < @end - @start
+        and @spare <= timing.spare_count(frames, layer_count, @start, @end)))
+}
+
 fn Stretch.size(self) -> Size { @end - @start }
 
 // Once its holds are used up, each frame that goes is the last of a picture.
@@ -123,19 +229,40 @@ fn Stretch.pictures_lost(self, change: Int) -> Int { max(-change - @holds, 0) }
 
 // Makes the stretch longer by `change` frames, or shorter if that's negative.
 fn Stretch.resize(self, frames: [Frame], layer_count: Size, change: Int, edit copies: [Int]) {
+  proved require @is_in(frames, layer_count), change >= -@spare, change == 0 or @start < @end
+  proved require copies.size == frames.size
+  proved require every at, count in copies { count == 1 or at < @start - 1 or at > @end }
+  proved require every column in 0..=layer_count { keeps_every_exposure(frames, copies, column) }
+
+  claim is_resized(old copies, copies, @start, @end, change)
+  claim every at in @start..@end { copies[at] >= 0 }
+  claim every column in 0..=layer_count { keeps_every_exposure(frames, copies, column) }
+
   if change == 0 { return }
+
+  // These two steps show that a length in the range is met, and doesn't end in a panic here.
+  prove @start < @end and @size() + change >= 1
   request = Request { start: @start, end: @end, length: @size() + change }
   alone = timing.plan(frames, layer_count, request) catch _ {
+    prove false
     panic("a silent stretch can gain any number of frames, and lose those that are spare")
   }
 
   copies[@start..@end].copy_from(alone[@start..@end])
+  prove alone[..@start].sum() == @start and alone[@end..].sum() == frames.size - @end
+  prove (old copies)[@start..@end].sum() == @size()
+  proof trades.later_frames_move(old copies, copies, @start, @end, change)
+  prove every column in 0..=layer_count { keeps_every_exposure(frames, copies, column) } by {
+    trades.splicing_loses_no_exposure(frames, column, old copies, alone, copies, @start, @end)
+  }
 }
 
 fn leeway(stretch: Stretch, side: Side) -> Leeway {
   if stretch.size() == 0 or not side.has_a_rest() { return Leeway { shrink: 0, grow: 0 } }
   Leeway { shrink: stretch.spare, grow: side.spare_count() }
 }
+
+spec fn Leeway.allows(self, change: Int) -> Bool { -@shrink <= change <= @grow }
 
 // As much of `change` as there's room for.
 fn Leeway.nearest_to(self, change: Int) -> Int { change.clamp(-@shrink, @grow) }

@@ -90,6 +90,11 @@ pub fn plan(frames: [Frame], layer_count: Size, request: Request) -> List<Int> {
     request.length < shortest and is_shortest(frames, layer_count, request, shortest)
   }
 
+  claim if fails Refusal.too_short(shortest) {
+    shortest
+      == request.end - request.start - spare_count(frames, layer_count, request.start, request.end)
+  }
+
   if request.end > frames.size { fail Refusal.past_the_end }
   is_free = free_frames(frames, request.start, request.end)
   size = request.end - request.start
