@@ -85,11 +85,6 @@ fn rests_in(frames: [Frame], start: Size, end: Size) -> List<Rest> {
 
   var rests = List<Rest>(), run_start = start
   for at in start..end {
-    invariant start <= run_start <= at and (at == end or is_still(frames, run_start, at + 1))
-    invariant are_in_order(rests) and every rest in rests {
-      start <= rest.start and rest.end <= run_start and is_still(frames, rest.start, rest.end)
-    }
-
     if at + 1 < end and frames[at + 1].stack == frames[at].stack { continue }
     if at + 1 - run_start > shortest_rest { rests.push(Rest { start: run_start, end: at + 1 }) }
     run_start = at + 1
@@ -118,17 +113,9 @@ fn spare_frames(rests: [Rest]) -> List<SpareFrame> {
   }
 
   var spare = List<SpareFrame>()
-  for index, rest in rests {
-    invariant spare.all_distinct(frame => frame.at)
-    invariant every frame in spare {
-      any i in 0..index { rests[i].start + 2 <= frame.at < rests[i].end }
-    }
-
+  for rest in rests {
     for at in rest.start + shortest_rest..rest.end {
       invariant spare.all_distinct(frame => frame.at) and every frame in spare { frame.at < at }
-      invariant every frame in spare {
-        any i in 0..=index { rests[i].start + 2 <= frame.at < rests[i].end }
-      }
 
       spare.push(SpareFrame { at, rest_length: at + 1 - rest.start })
     }

@@ -97,7 +97,6 @@ pub fn retime(sheet: Sheet, request: Request) -> Sheet {
     order_is_kept(sheet.frames, copies, column)
   }
 
-  prove every frame in frames { frame.stack.size == sheet.layers.size }
   prove every other: [Int] {
     if is_valid_plan(sheet.frames, sheet.layers.size, request, other)
         and passage_length(request, other) == request.length

@@ -240,17 +240,16 @@ fn Stretch.resize(self, frames: [Frame], layer_count: Size, change: Int, edit co
 
   if change == 0 { return }
 
-  // These two steps show that a length in the range is met, and doesn't end in a panic here.
+  // The request is a valid one, so a length that's in the range doesn't panic here.
   prove @start < @end and @size() + change >= 1
   request = Request { start: @start, end: @end, length: @size() + change }
   alone = timing.plan(frames, layer_count, request) catch _ {
+    // Nor is it refused, which would make the range untrue.
     prove false
     panic("a silent stretch can gain any number of frames, and lose those that are spare")
   }
 
   copies[@start..@end].copy_from(alone[@start..@end])
-  prove alone[..@start].sum() == @start and alone[@end..].sum() == frames.size - @end
-  prove (old copies)[@start..@end].sum() == @size()
   proof trades.later_frames_move(old copies, copies, @start, @end, change)
   prove every column in 0..=layer_count { keeps_every_exposure(frames, copies, column) } by {
     trades.splicing_loses_no_exposure(frames, column, old copies, alone, copies, @start, @end)

@@ -17,18 +17,6 @@ pub proof fn later_frames_move(was: [Int], now: [Int], start: Int, end: Int, cha
   require now.size == was.size, 0 <= start <= end <= now.size, now.sum() == was.sum() + change
   require every at in 0..now.size { start <= at < end or now[at] == was[at] }
   claim is_resized(was, now, start, end, change)
-
-  prove every at in 0..=now.size {
-    if at <= start { now[..at].sum() == was[..at].sum() }
-  } by {
-    prove now[..at] == was[..at]
-  }
-
-  prove every at in 0..=now.size {
-    if at >= end { now[..at].sum() == was[..at].sum() + change }
-  } by {
-    prove now[at..] == was[at..]
-  }
 }
 
 // `now` is `was` with `start..end` taken from `alone`. An exposure that crosses either edge keeps
@@ -51,15 +39,6 @@ pub proof fn splicing_loses_no_exposure(
   }
 
   claim keeps_every_exposure(frames, now, column)
-
-  prove every at in 0..frames.size {
-    if changes_after(frames, column, at) { has_kept_a_frame(frames, now, column, at) }
-  } by {
-    spec first = exposure_start(frames, column, at)
-    prove has_kept_a_frame(frames, was, column, at) and has_kept_a_frame(frames, alone, column, at)
-    prove if first < start <= at { now[start - 1] > 0 }
-    prove if first <= end <= at { now[end] > 0 }
-  }
 }
 
 // Dropping frames that only repeat the one above leaves each of the first `n` frames' exposures
@@ -79,13 +58,6 @@ pub proof fn repeats_can_go(frames: [Frame], column: Int, was: [Int], now: [Int]
 
   if n == 0 { return }
   repeats_can_go(frames, column, was, now, n - 1)
-  prove if has_kept_a_frame(frames, was, column, n - 1) {
-    has_kept_a_frame(frames, now, column, n - 1)
-  } by {
-    prove if now[n - 1] <= 0 {
-      not changes_after(frames, column, n - 2) and has_kept_a_frame(frames, was, column, n - 2)
-    }
-  }
 }
 
 // If each spoken frame has one copy, and as many frames above it as before, no sound has moved.
