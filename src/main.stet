@@ -178,20 +178,23 @@ fn run_retime(file: cli.FileOrDash, retiming: Retiming) {
   // With no --to, a --from that's past the end makes a passage that's refused for that reason.
   end = retiming.to else max(sheet.frames.size, retiming.from)
   request = Request { start: retiming.from - 1, end, length: retiming.length }
-  if retiming.keep_sync {
+  (retimed, changed_rests) = if retiming.keep_sync {
     synced = retime_in_sync(sheet, request) catch refusal {
       fail Failure { outcome: :refused, message: explain_sync(refusal, request, sheet.frames.size) }
     }
 
-    write(writer.shorthand(synced.sheet), out, must_be_new)
-    report(synced.changes)
+    (synced.sheet, synced.changes)
   } else {
     revised = retime(sheet, request) catch refusal {
       fail Failure { outcome: :refused, message: explain(refusal, request, sheet.frames.size) }
     }
 
-    write(writer.shorthand(revised), out, must_be_new)
+    (revised, List<Change>())
   }
+
+  // This comes after the `if`, so that the old sheet's memory is free by the time the text is made.
+  write(writer.shorthand(retimed), out, must_be_new)
+  if not changed_rests.is_empty() { report(changed_rests) }
 }
 
 spec fn is_as_asked(request: Request, retiming: Retiming, sheet: Sheet) -> Bool {
@@ -205,7 +208,6 @@ spec fn is_as_asked(request: Request, retiming: Retiming, sheet: Sheet) -> Bool 
 }
 
 fn report(changes: [Change]) {
-  if changes.is_empty() { return }
   lines = changes.map(rest => "frames {rest.start + 1} to {rest.end} now last {rest.length}")
   io.print_error(lines.join("\n"))
 }
