@@ -6,11 +6,13 @@ while keeping its speech in step. Build it with `stet release -o out/xsheet`.
     out/xsheet expand examples/greeting.xsheet
     out/xsheet retime examples/greeting.xsheet --from 1 --to 6 --length 9 -o slower.xsheet
     out/xsheet retime examples/greeting.xsheet --length 7
+    out/xsheet retime examples/reach.xsheet --from 1 --to 4 --length 6 --keep-sync
 
 `expand` prints a table that names every drawing and sound on every frame. `retime` makes the frames
 from `--from` to `--to`, both included, last for `--length` frames. Without those two, the passage
 is the whole sheet. It prints the revised sheet, or saves it with `-o`. A sheet of `-` is standard
-input. `--length` can be at most 1000000, but there's no limit on a sheet that's read.
+input. `--length` can be at most 1000000, but there's no limit on a sheet that's read. With
+`--keep-sync`, nearby holds make up the difference, so no sound moves.
 
 The exit code is 1 if a request is refused, 2 for a mistake in the sheet or the command line, and 3
 if the output can't be written.
@@ -66,7 +68,8 @@ letters such as `l` and `I` are names.
 
 ## How it retimes
 
-Only silent frames inside the passage are repeated or dropped, and always across all layers.
+Only silent frames are repeated or dropped, and always across all layers. Without `--keep-sync`,
+they're all inside the passage.
 
 - **Longer:** the extra frames are spread evenly over the silent ones, so holds keep their
   proportions, to within a frame. The part of a hold that's under speech doesn't grow.
@@ -77,19 +80,62 @@ Only silent frames inside the passage are repeated or dropped, and always across
   picture being what all the layers show together. Then frames go whose drawings all still show on a
   neighboring frame. If the passage can't be made that short, the refusal says how short it can be.
 
-Later frames move, along with their speech, so the recording has to be cut at its pauses to match.
-A cycle keeps its brackets for the turns at its start and its end that are still equal, and is
-written out in between.
+Without `--keep-sync`, later frames move, along with their speech, so the recording has to be cut at
+its pauses to match. A cycle keeps its brackets for the turns at its start and its end that are
+still equal, and is written out in between.
 
 A note beside a frame stays with that frame's first copy. If the frame is dropped, the note goes to
 the next kept frame of its hold, or else to the last one, even if that's spoken or outside the
 passage. A hold here is a run of frames on which no layer changes, whatever the speech does. Only if
 the whole hold is gone does the note go to the next kept frame. Notes that end up beside one frame
-are in their old order. A blank line, or a note on a line of its own, stays above the next kept row.
+are in their old order. A blank line, or a note on a line of its own, stays above the next kept row,
+or at the foot of the sheet if there's none.
+
+## Retiming against a recorded voice
+
+With `--keep-sync`, the shot keeps its length and every sound keeps its frame numbers. Here the
+reach is slowed from four frames to six, and `stand` gives up the two:
+
+    out/xsheet retime examples/reach.xsheet --from 1 --to 4 --length 6 --keep-sync
+
+    frame  Ada    speech                 frame  Ada    speech
+        1  R1     .                          1  R1     .
+        2  |      .                          2  |      .
+        3  R2     .                          3  |      .
+        4  |      .                          4  R2     .
+        5  T1     .                          5  |      .
+        6  |      .           becomes        6  |      .
+        7  stand  .                          7  T1     .
+        8  |      .                          8  |      .
+        9  |      .                          9  stand  .
+       10  |      .                         10  |      .
+       11  talk   bá                        11  talk   bá
+       12  |      wo                        12  |      wo
+
+Once the sheet is written, standard error has a line for each rest that changed, with its old frame
+numbers. Here that's `frames 7 to 10 now last 2`.
+
+The passage's two *sides* are the silent frames directly before and after it, as far as a spoken
+frame or the sheet's edge. A *rest* is a whole run of three or more frames of one side on which no
+layer changes. Outside the passage only rests change, so action on ones and twos keeps its timing.
+
+- **A side gives** frames one at a time, each from whichever rest is then longest, down to two
+  frames. **It takes** them all into its longest rest. A tie goes to the rest nearest the passage,
+  and a rest is cut or extended at its end. A side with no rest neither gives nor takes.
+- **A passage without speech** is retimed as above. The side after it gives or takes all that it
+  can, and the side before makes up what's left.
+- **A passage with speech** doesn't change from its first spoken frame to its last. The silent
+  *lead-in* before those trades with the side before, and the silent *tail* with the side after.
+  Each is retimed as a passage of its own, and neither moves against the request. The change is
+  split to lose the fewest pictures, then to be nearest to the proportion of their old lengths, and
+  then to change the tail more.
+
+If that can't give the length, the refusal says what can, as in `between 2 and 6 frames` or `must
+stay at 12 frames`. Notes and brackets follow the same rules in a rest as in the passage.
 
 ## What's proved, and what's tested
 
-Proved, of the frames that any retiming produces:
+Proved, of the frames that any retiming produces without `--keep-sync`:
 - The passage has exactly the requested length, and the frames before and after it are unchanged.
 - Each layer shows the same drawings in the same order, so each keeps at least one frame.
 - The frames with speech are the same ones, with the same drawings. None is repeated or dropped, no
@@ -100,16 +146,27 @@ Proved, of the frames that any retiming produces:
 - The layers keep their names. Each note keeps its text, and goes to the row that's described above.
 - A note that was beside a hold is still beside it, if any frame of the hold is left.
 
-Proved, of refusals:
+Proved, of refusals without `--keep-sync`:
 - A passage that's on the sheet is refused only if no way of repeating or dropping its silent frames
   would give that length and keep each layer's order and every pause. So lengthening a passage that
   has a silent frame is never refused.
 - The length that a refusal offers is the shortest that's possible.
 
+Proved, with `--keep-sync`:
+- The sheet has as many frames as before. Every sound is on the same frame numbers, with the same
+  drawings, and no other frame has one.
+- The passage has exactly the requested length, and each layer shows the same drawings in the same
+  order. The new frames are the old ones, whole and in order, each some number of times.
+- Outside the passage, only the frames of a rest are repeated or dropped, and never its first two.
+- The layers keep their names, and the notes move by the same rules as without the option.
+- A passage that's on the sheet has one range of lengths, which includes its own. Every refusal
+  gives that range. Each length in it is accepted, and no other is.
+
 Proved, of the `retime` command, once its options have been parsed:
 - It retimes the sheet that it read, with the passage and the length that were asked for, and
   never with a length above 1000000.
 - It goes on to write only if the request was met, and what it passes on is the revised sheet.
+- It reports rests only after the write has succeeded.
 - It saves only after the system has said that the target isn't the file that's named as the input,
   or the one that it reports behind standard input. It reports one for `< shot`, but not for a pipe.
 - With a sheet of `-`, it makes a save that could replace a file only after the system has said that
@@ -129,6 +186,10 @@ Only tested:
   last hold is never wholly dropped, which would leave its notes with no frame.
 - That holds grow and shrink in proportion, to within a frame, on generated sheets.
 - That when pictures have to be lost, as few are lost as can be, on generated sheets.
+- With `--keep-sync`: which rests give or take, how the lead-in and the tail share a change and are
+  retimed, that the pauses between them don't change, that the range is all that the rules allow,
+  and the lines that report the rests. On generated sheets, all of these are compared with a slow,
+  plain version in `src/sync_model.tests`.
 - Which cycles keep their brackets.
 - Parsing the command line, the messages and the exit codes.
 - The writing itself: that the text reaches `-o` or standard output, that a refusal leaves both
