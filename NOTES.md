@@ -1,7 +1,11 @@
 # Notes
 
 ## Open questions about the spec
-None.
+1. What should `--holds-first` do with a long hold that has speech in it? The ticket repeats or
+   drops a hold's last frame, but that frame may be spoken, and rule 3 forbids it. For now, rule 3
+   wins on just those frames: spoken frames count toward a hold's length, and it grows or shrinks at
+   its last *silent* frame, even if that's a pause between two sounds. The other choice would be to
+   count only runs of silent frames as long holds.
 
 ## Rules that must always hold
 1. A retimed passage has exactly the number of frames that I asked for, or I'm refused and nothing
@@ -21,6 +25,9 @@ None.
    never replaced either.
 10. With `--keep-sync`, every sound is on the same frame numbers, with the same drawings, and the
     sheet has as many frames as before.
+11. With `--holds-first`, action on ones and twos keeps its timing whenever the long holds that are
+    retimed with it can make the whole change.
+12. `--holds-first` never changes whether my request is met, or what a refusal says.
 
 ## Other rules
 - A drawing that's named again on the next frame is a hold, and is written back as a stroke. A sound
@@ -44,6 +51,9 @@ None.
 - The range in a `--keep-sync` refusal is what the sheet allows, even where that's above the limit
   on `--length`. Its wording is fixed, so one frame is `must stay at 1 frames`.
 - The lines about rests that changed have no `xsheet:` in front, since they aren't errors.
+- With `--holds-first`, a long hold that's all speech neither gives nor takes, and a pause still
+  keeps a frame. If a pause lies wholly in two long holds, it's the later one that holds a frame back
+  for it, unless the earlier one needs a silent frame anyway, to stay at two frames.
 
 The owner has decided these, as they're built:
 - A sheet is written in the plain text that README.md describes.
@@ -51,7 +61,7 @@ The owner has decided these, as they're built:
 - Without `--keep-sync`, speech moves with its frames: each sound keeps its length and its drawings,
   but not its frame numbers. Pauses are retimed like any other hold.
 - A cycle keeps every turn. Each time that a drawing comes round, it has to keep a frame.
-- Odd frames are spread along the passage, and needn't come from the longest hold. So holds of 2, 3
-  and 4 frames that lose one become 2, 2 and 4.
+- Without `--holds-first`, odd frames are spread along the passage, and needn't come from the
+  longest hold. So holds of 2, 3 and 4 frames that lose one become 2, 2 and 4.
 - An `é` that's typed as one character and one that's typed as two are different names.
 - Equal turns in the middle of a retimed cycle are written out.
