@@ -1,12 +1,7 @@
 // Finds the rests on either side of a passage, and decides which of them give or take frames.
+import ./holds { LongHold, are_in_order, long_holds, shortest_hold }
 import ./proofs/trades { is_resized, later_frames_move }
 import ./sheet { Frame }
-
-// No rest falls below this many frames, so action on ones and twos has none to give.
-const shortest_rest = 2
-
-// A whole run of three or more frames of one side, on which no layer changes.
-data Rest { start: Size, end: Size }
 
 // A rest's frame that isn't one of its first two. It's the last when the rest has `rest_length`.
 data SpareFrame { at: Size, rest_length: Size }
@@ -15,7 +10,7 @@ data SpareFrame { at: Size, rest_length: Size }
 pub type Side {
   pub readonly start: Size,
   pub readonly end: Size,
-  rests: List<Rest>,
+  rests: List<LongHold>,    // Its rests are its long holds.
   spare: List<SpareFrame>,  // in the order that they're given up
 }
   claim @start <= @end and @spare.all_distinct(frame => frame.at)
@@ -68,7 +63,7 @@ fn side(frames: [Frame], start: Size, end: Size, edge: Size) -> Side {
 
   claim result.start == start and result.end == end and result.is_in(frames)
 
-  rests = rests_in(frames, start, end)
+  rests = long_holds(frames, start, end)
 
   // Cutting the end off whichever rest is then longest, and on a tie nearest, gives this order.
   var spare = spare_frames(rests)
@@ -76,35 +71,7 @@ fn side(frames: [Frame], start: Size, end: Size, edge: Size) -> Side {
   Side { start, end, rests, spare }
 }
 
-fn rests_in(frames: [Frame], start: Size, end: Size) -> List<Rest> {
-  proved require start <= end <= frames.size
-
-  claim are_in_order(result) and every rest in result {
-    start <= rest.start and rest.end <= end and is_still(frames, rest.start, rest.end)
-  }
-
-  var rests = List<Rest>(), run_start = start
-  for at in start..end {
-    if at + 1 < end and frames[at + 1].stack == frames[at].stack { continue }
-    if at + 1 - run_start > shortest_rest { rests.push(Rest { start: run_start, end: at + 1 }) }
-    run_start = at + 1
-  }
-
-  rests
-}
-
-spec fn is_still(frames: [Frame], start: Int, end: Int) -> Bool {
-  0 <= start < end <= frames.size
-    and every at in start..end { frames[at].stack == frames[start].stack }
-}
-
-spec fn are_in_order(rests: [Rest]) -> Bool {
-  every later in 0..rests.size {
-    every earlier in 0..later { rests[earlier].end <= rests[later].start }
-  }
-}
-
-fn spare_frames(rests: [Rest]) -> List<SpareFrame> {
+fn spare_frames(rests: [LongHold]) -> List<SpareFrame> {
   proved require are_in_order(rests)
 
   claim result.all_distinct(frame => frame.at)
@@ -114,7 +81,7 @@ fn spare_frames(rests: [Rest]) -> List<SpareFrame> {
 
   var spare = List<SpareFrame>()
   for rest in rests {
-    for at in rest.start + shortest_rest..rest.end {
+    for at in rest.start + shortest_hold..rest.end {
       invariant spare.all_distinct(frame => frame.at) and every frame in spare { frame.at < at }
 
       spare.push(SpareFrame { at, rest_length: at + 1 - rest.start })

@@ -20,14 +20,15 @@ test "a side ends at a spoken frame, or with the sheet" {
 
 test "a rest is three or more frames on which no layer changes" {
   frames = sheet_of(["a b | c | | | | . . . .", "p | | | | | q | | | | |", ". ".repeat(12)]).frames
-  expect side_after(frames, 0).rests == [Rest { start: 3, end: 6 }, Rest { start: 8, end: 12 }]
+  expect side_after(frames, 0).rests
+    == [LongHold { start: 3, end: 6 }, LongHold { start: 8, end: 12 }]
   expect side_after(frames, 0).spare_count() == 3
 }
 
 test "only a hold's frames in the side count toward a rest" {
   frames = sheet_of(["a | | | | |", "ba . . . . ."]).frames
   expect not side_before(frames, 3).has_a_rest() and not side_after(frames, 4).has_a_rest()
-  expect side_before(frames, 4).rests == [Rest { start: 1, end: 4 }]
+  expect side_before(frames, 4).rests == [LongHold { start: 1, end: 4 }]
 }
 
 test "each frame comes from the end of the rest that's then longest, or on a tie nearest" {
