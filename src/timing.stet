@@ -1,5 +1,6 @@
 // Decides how many times each frame appears in a retimed sheet. Only whole frames are repeated or
 // dropped, so the layers and the speech can't slip against each other.
+import ./holds
 import ./proofs/copies { copied }
 import ./proofs/order {
   changes_after, exposure_start, keeps_every_exposure, order_is_kept, order_needs_every_exposure,
@@ -10,7 +11,12 @@ import ./sheet { Frame }
 import ./spread { spread }
 
 // Asks for the frames in `start..end` to last for `length` frames.
-pub data Request { start: Size, end: Size, length: Size } where start < end and length >= 1
+pub data Request {
+  start: Size,
+  end: Size,
+  length: Size,
+  holds_first: Bool = false,  // whether the long holds make as much of the change as they can
+} where start < end and length >= 1
 
 pub type Refusal = past_the_end | all_spoken | too_short(shortest: Int)
 
@@ -98,7 +104,15 @@ pub fn plan(frames: [Frame], layer_count: Size, request: Request) -> List<Int> {
   if request.end > frames.size { fail Refusal.past_the_end }
   is_free = free_frames(frames, request.start, request.end)
   size = request.end - request.start
-  if request.length >= size { return lengthen(is_free, request.length - size) }
+  if request.length >= size {
+    extra = request.length - size
+    if request.holds_first
+        and holds.frame_to_repeat(frames, request.start, request.end) is some(repeated) {
+      return lengthen(List.filled_by(frames.size, at => at == repeated), extra)
+    }
+
+    return lengthen(is_free, extra)
+  }
 
   // The holds are the frames that can go without losing a picture. Plain repeats go first.
   surplus = size - request.length
