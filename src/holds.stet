@@ -53,3 +53,76 @@ pub fn frame_to_repeat(frames: [Frame], start: Size, end: Size) -> Size? {
 
   chosen
 }
+
+// Drops as many as `surplus` frames from the long holds of the passage `start..end`, or else all
+// that they can spare. Returns the number of copies of each frame.
+pub fn cut(frames: [Frame], start: Size, end: Size, surplus: Size) -> List<Int> {
+  proved require start <= end <= frames.size
+
+  holds = long_holds(frames, start, end)
+  shares = shares_of(surplus, holds, spare_counts(frames, holds))
+
+  // Going backward leaves the earlier holds every frame that `spare_counts` promised them.
+  var copies = List.filled(frames.size, 1)
+  for index, hold in reverse holds { hold.give(frames, shares[index], edit copies) }
+  copies
+}
+
+// How many frames each hold can give. It keeps its speech, and a frame of each pause that ends in
+// it without having kept one. Waiting that long lets the holds give the most between them.
+fn spare_counts(frames: [Frame], holds: [LongHold]) -> List<Int> {
+  // The pause that runs on to frame `bare_until` has kept no frame so far.
+  var counts = List<Int>(), bare_until = -1
+  for hold in holds {
+    var kept = 0
+    for at in hold.start..hold.end {
+      if frames[at].is_spoken() {
+        kept += 1
+      } else if bare_until == at or not is_silent(frames, at - 1) {
+        if is_silent(frames, at + 1) { bare_until = at + 1 } else { kept += 1 }
+      }
+    }
+
+    // A hold that needs another frame anyway can keep its last, and so serve that frame's pause.
+    if kept < shortest_hold { bare_until = -1 }
+    counts.push(hold.size() - max(kept, shortest_hold))
+  }
+
+  counts
+}
+
+// How many frames each hold gives, if each comes from whichever is then longest, or on a tie later.
+fn shares_of(surplus: Size, holds: [LongHold], spare_counts: [Int]) -> List<Int> {
+  // There's a turn for each spare frame, with the length that its hold has by then.
+  var turns = List<Turn>()
+  for index, hold in holds {
+    for given in 0..spare_counts[index] { turns.push(Turn { length: hold.size() - given, index }) }
+  }
+
+  turns.sort_by(turn => (-turn.length, -turn.index))
+  var shares = List.filled(holds.size, 0)
+  for turn in turns.first_items(surplus) { shares[turn.index] += 1 }
+  shares
+}
+
+data Turn { length: Int, index: Size }
+
+// Drops the hold's last `amount` frames, passing over speech and all that's left of a pause.
+fn LongHold.give(self, frames: [Frame], amount: Int, edit copies: [Int]) {
+  var next_kept = @end, given = 0
+  while next_kept < frames.size and copies[next_kept] == 0 { next_kept += 1 }
+  for at in reverse @start..@end {
+    is_in_a_longer_pause = is_silent(frames, at - 1) or is_silent(frames, next_kept)
+    if given < amount and is_silent(frames, at) and is_in_a_longer_pause {
+      copies[at] = 0
+      given += 1
+    } else {
+      next_kept = at
+    }
+  }
+}
+
+// Whether there's a frame `at`, and it has no speech.
+fn is_silent(frames: [Frame], at: Int) -> Bool {
+  0 <= at < frames.size and not frames[at].is_spoken()
+}

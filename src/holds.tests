@@ -34,3 +34,35 @@ test "a long hold that's all speech takes no frames" {
   expect planned(["a | | | b |", "ba | | | . ."], 1, 6, 8) == "1 1 1 1 2 2"
   expect planned(["a | |", "ba | |"], 1, 3, 4) fails Refusal.all_spoken
 }
+
+// Takes up to `surplus` frames from a whole sheet's long holds, and returns each frame's copies.
+fn after_cut(columns: [Str], surplus: Size) -> Text {
+  frames = sheet_of(columns).frames
+  cut(frames, 0, frames.size, surplus).map(count => "{count}").join(" ")
+}
+
+test "each frame comes from the end of the hold that's then longest, or on a tie later" {
+  columns: List<Str> = ["a | | b | | | | c | | d |", ". ".repeat(13)]
+  expect after_cut(columns, 2) == "1 1 1 1 1 1 0 0 1 1 1 1 1"
+  expect after_cut(columns, 3) == "1 1 1 1 1 1 0 0 1 1 0 1 1"
+  expect after_cut(columns, 4) == "1 1 1 1 1 0 0 0 1 1 0 1 1"
+  expect after_cut(columns, each(5, 6)) == "1 1 0 1 1 0 0 0 1 1 0 1 1"
+}
+
+test "spoken frames count toward a hold's length and its two frames, and are never dropped" {
+  expect after_cut(["a | | | b | |", "ba | . . . . ."], 1) == "1 1 1 0 1 1 1"
+  expect after_cut(["a | | | b | |", "ba | . . . . ."], 9) == "1 1 0 0 1 1 0"
+  expect after_cut(["a | | | | b | |", ". . . ba . . . ."], 2) == "1 1 0 1 0 1 1 1"
+  expect after_cut(["a | | | b | |", "ba | | | . . ."], 9) == "1 1 1 1 1 1 0"
+}
+
+test "a pause keeps a frame, and the next longest hold gives in its place" {
+  expect after_cut(["a | | | | b | |", "ba . . . wo . . ."], 3) == "1 1 0 0 1 1 1 0"
+  expect after_cut(["a | | | b", "ba | . . wo"], 2) == "1 1 1 0 1"
+}
+
+test "a pause that lies in two holds keeps a frame in the later, unless the earlier needs one" {
+  expect after_cut(["a | | b | |", "ba | . . wo |"], 2) == "1 1 0 1 1 1"
+  expect after_cut(["a | | b | |", "ba . . . wo |"], 2) == "1 1 0 0 1 1"
+  expect after_cut(["x a | | | b | |", ". . . ba . . wo |"], 3) == "1 0 0 1 1 0 1 1"
+}
