@@ -66,3 +66,16 @@ test "a pause that lies in two holds keeps a frame in the later, unless the earl
   expect after_cut(["a | | b | |", "ba . . . wo |"], 2) == "1 1 0 0 1 1"
   expect after_cut(["x a | | | b | |", ". . . ba . . wo |"], 3) == "1 0 0 1 1 0 1 1"
 }
+
+test "action keeps its timing if the long holds can make the whole cut" {
+  expect planned(["a | b | c | | | |", ". ".repeat(9)], 1, 9, 6) == "1 1 1 1 1 1 0 0 0"
+  expect planned(["a | b | | | | |", ". ".repeat(8)], 1, 6, 4) == "1 1 1 1 0 0 1 1"
+}
+
+test "what the long holds can't give is taken as usual, from the passage as they leave it" {
+  columns: List<Str> = ["a | b | c | | | |", ". ".repeat(9)]
+  expect planned(columns, 1, 9, 5) == "1 1 0 1 1 1 0 0 0"
+  expect planned(columns, 1, 9, 3) == "0 1 0 1 0 1 0 0 0"
+  expect planned(columns, 1, 9, 2) fails Refusal.too_short(3)
+  expect planned(columns, 1, 4, 3) == "0 1 1 1 1 1 1 1 1"
+}

@@ -114,6 +114,12 @@ pub fn plan(frames: [Frame], layer_count: Size, request: Request) -> List<Int> {
     return lengthen(is_free, extra)
   }
 
+  if request.holds_first {
+    least = size - spare_count(frames, layer_count, request.start, request.end)
+    if request.length < least { fail Refusal.too_short(least) }
+    return shorten_holds_first(frames, layer_count, request)
+  }
+
   // The holds are the frames that can go without losing a picture. Plain repeats go first.
   surplus = size - request.length
   is_hold = spare_frames(frames, layer_count + 1, is_free)
@@ -137,6 +143,32 @@ pub fn plan(frames: [Frame], layer_count: Size, request: Request) -> List<Int> {
   proof no_plan_is_shorter(frames, layer_count, request, is_free, is_spare, shortest)
   if request.length < shortest { fail Refusal.too_short(shortest) }
   shorten(favor_pictures(frames, layer_count, is_hold, is_spare), is_hold, surplus)
+}
+
+// The long holds give what they can, and what's left of the passage is then shortened as usual.
+fn shorten_holds_first(frames: [Frame], layer_count: Size, request: Request) -> List<Int> {
+  surplus = request.end - request.start - request.length
+  cut = holds.cut(frames, request.start, request.end, surplus)
+  given = frames.size - cut.sum()
+  if given == surplus { return cut }
+
+  remainder = Request { start: request.start, end: request.end - given, length: request.length }
+  second = plan(apply(frames, cut), layer_count, remainder) catch _ {
+    panic("cutting long holds leaves the passage's shortest length as it was")
+  }
+
+  chain(cut, second)
+}
+
+// The plan that does what `cut` does, and then what `second` does to the frames that are left.
+fn chain(cut: [Int], second: [Int]) -> List<Int> {
+  var copies = List<Int>(), kept = 0
+  for count in cut {
+    copies.push(if count == 0 { 0 } else { second[kept] })
+    kept += count
+  }
+
+  copies
 }
 
 // How many of the frames in `start..end` can be dropped, while each column up to `last_column`
