@@ -1,4 +1,7 @@
-import ./samples { sheet_of }
+import random
+import ./holds_model { run_around }
+import ./model
+import ./samples { Beat, Shot, sheet_of }
 import ./timing { Refusal, Request }
 
 // Retimes frames `from` to `to`, counted from 1, with --holds-first. Returns the number of copies
@@ -78,4 +81,109 @@ test "what the long holds can't give is taken as usual, from the passage as they
   expect planned(columns, 1, 9, 3) == "0 1 0 1 0 1 0 0 0"
   expect planned(columns, 1, 9, 2) fails Refusal.too_short(3)
   expect planned(columns, 1, 4, 3) == "0 1 1 1 1 1 1 1 1"
+}
+
+// Holds of one to five frames on two layers. A drawn Shot seldom has several with speech in them.
+fn talkative_frames(seed: u64) -> List<Frame> {
+  var rng = random.new(seed), beats = List<Beat>()
+  one_in = 2 + rng.below(6)
+  while beats.size < 11 {
+    for offset in 0..1 + rng.below(5) {
+      is_spoken = rng.below(one_in) == 0
+      if offset == 0 {
+        beats.push(:draw_and_say(1 + rng.below(3), if is_spoken { :ba } else { none }))
+      } else {
+        beats.push(if is_spoken { :say(:ba) } else { :pause })
+      }
+    }
+  }
+
+  beats.truncate(11)
+  Shot { layer_count: 2, beats }.sheet().frames
+}
+
+fn outcome(frames: [Frame], request: Request) -> (List<Int>?, Refusal?) {
+  copies = timing.plan(frames, frames[0].stack.size, request) catch refusal {
+    return (none, refusal)
+  }
+
+  (copies, none)
+}
+
+// Whether a pause lies wholly in two long holds. The model doesn't know which keeps a frame of it.
+fn has_a_shared_pause(frames: [Frame], start: Int, end: Int) -> Bool {
+  List.filled_by(end - start, offset => start + offset)[1..].any(at => {
+    pair = [at - 1, at]
+    frames[at - 1].stack != frames[at].stack and pair.all(each => {
+      run = run_around(frames, start, end, each)
+      frames[each].sound is none and run.size >= 3 and run.any(i => frames[i].sound is not none)
+    })
+  })
+}
+
+fn picture_count(frames: [Frame]) -> Int {
+  var pictures = frames.map(frame => frame.stack)
+  pictures.dedup()
+  pictures.size
+}
+
+fn check_every_request(frames: [Frame]) {
+  for start in 0..frames.size {
+    for end in start + 1..=frames.size {
+      is_modeled = not has_a_shared_pause(frames, start, end)
+      for length in 1..=end - start + 2 {
+        (planned, refusal) = outcome(frames, Request { start, end, length, holds_first: true })
+        if is_modeled or length >= end - start {
+          expect planned == holds_model.retimed(frames, start, end, length)
+        }
+
+        // These don't go by the model, so they'd notice a slip that it shares.
+        (usual, usual_refusal) = outcome(frames, Request { start, end, length })
+        expect refusal == usual_refusal
+        after = timing.apply(frames, planned else continue)
+        expect after.size == frames.size - (end - start) + length
+        expect model.keeps_the_rules(frames, after, start, end)
+        expect picture_count(after) == picture_count(timing.apply(frames, usual else continue))
+      }
+    }
+  }
+}
+
+type ShortShot = Shot where it.beats.size <= 10
+
+test "every request gets the model's answer, or the refusal that it gets without the option" (
+  shot: ShortShot,
+) {
+  check_every_request(shot.sheet().frames)
+}
+
+test "so does every request on holds that have speech in them" (seed: u64) {
+  check_every_request(talkative_frames(seed))
+}
+
+// The most that the long holds can give, by a search of every way to drop their frames.
+fn most_by_search(frames: [Frame], runs: [List<Int>], start: Int, end: Int) -> Int {
+  var most = 0
+  for dropped_bits in 0..(1 << (end - start)) {
+    copies = List.filled_by(frames.size, at => 1 - (((dropped_bits << start) >> at) & 1))
+    dropped = frames.size - copies.sum()
+    if dropped > most
+        and runs.all(run => run.sum(at => copies[at]) >= min(run.size, 2))
+        and model.keeps_the_rules(frames, timing.apply(frames, copies), start, end) {
+      most = dropped
+    }
+  }
+
+  most
+}
+
+test "action on ones and twos keeps its timing if any cut of the long holds would do" (seed: u64) {
+  frames = talkative_frames(seed)
+  (start, end) = each((0, 11), (1, 10))
+  runs = List.filled_by(end - start, offset => run_around(frames, start, end, start + offset))
+  for surplus in 1..=most_by_search(frames, runs, start, end) {
+    request = Request { start, end, length: end - start - surplus, holds_first: true }
+    copies = timing.plan(frames, 2, request)
+    for run in runs { expect run.sum(at => copies[at]) >= min(run.size, 2) }
+  }
 }
