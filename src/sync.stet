@@ -91,10 +91,10 @@ pub fn plan(frames: [Frame], layer_count: Size, request: Request) -> Plan {
   prove every column in 0..=layer_count { keeps_every_exposure(frames, copies, column) }
   prove every at in 0..=copies.size { copies[..at].sum() == at }
   match passage.shape {
-    :silent(whole) => whole.resize(frames, layer_count, change, edit copies)
+    :silent(whole) => whole.resize(frames, layer_count, change, request.holds_first, edit copies)
     :spoken(lead_in, tail) => {
-      lead_in.resize(frames, layer_count, early, edit copies)
-      tail.resize(frames, layer_count, late, edit copies)
+      lead_in.resize(frames, layer_count, early, request.holds_first, edit copies)
+      tail.resize(frames, layer_count, late, request.holds_first, edit copies)
     }
   }
 
@@ -228,7 +228,14 @@ fn Stretch.size(self) -> Size { @end - @start }
 fn Stretch.pictures_lost(self, change: Int) -> Int { max(-change - @holds, 0) }
 
 // Makes the stretch longer by `change` frames, or shorter if that's negative.
-fn Stretch.resize(self, frames: [Frame], layer_count: Size, change: Int, edit copies: [Int]) {
+fn Stretch.resize(
+  self,
+  frames: [Frame],
+  layer_count: Size,
+  change: Int,
+  holds_first: Bool,
+  edit copies: [Int],
+) {
   proved require @is_in(frames, layer_count), change >= -@spare, change == 0 or @start < @end
   proved require copies.size == frames.size
   proved require every at, count in copies { count == 1 or at < @start - 1 or at > @end }
@@ -242,7 +249,7 @@ fn Stretch.resize(self, frames: [Frame], layer_count: Size, change: Int, edit co
 
   // The request is a valid one, so a length that's in the range doesn't panic here.
   prove @start < @end and @size() + change >= 1
-  request = Request { start: @start, end: @end, length: @size() + change }
+  request = Request { start: @start, end: @end, length: @size() + change, holds_first }
   alone = timing.plan(frames, layer_count, request) catch _ {
     // Nor is it refused, which would make the range untrue.
     prove false

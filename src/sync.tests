@@ -4,9 +4,9 @@ import ./samples { Beat, Shot, sheet_of }
 import ./sync_model
 
 // Retimes frames `from` to `to`, counted from 1, and returns the first layer, as in "a a b".
-fn retimed(columns: [Str], from: Size, to: Size, length: Size) -> Text {
+fn retimed(columns: [Str], from: Size, to: Size, length: Size, holds_first: Bool = false) -> Text {
   sheet = sheet_of(columns)
-  request = Request { start: from - 1, end: to, length }
+  request = Request { start: from - 1, end: to, length, holds_first }
   frames = timing.apply(sheet.frames, plan(sheet.frames, sheet.layers.size, request).copies)
   frames.map(frame => frame.stack[0] else ".").join(" ")
 }
@@ -66,18 +66,36 @@ test "pictures come before proportion" {
   expect retimed(columns, 4, 11, 6) == "a a a a x y y z s t b b b b"
 }
 
+test "with --holds-first, a silent passage changes its own long hold" {
+  columns: List<Str> = ["x | y | | | b | | |", ". . . . . . . . . ."]
+  expect retimed(columns, 1, 6, 8, holds_first: true) == "x x y y y y y y b b"
+  expect retimed(columns, 1, 6, 4, holds_first: true) == "x x y y b b b b b b"
+}
+
+test "with --holds-first, a lead-in and a tail keep their shares, and each uses its own holds" {
+  columns: List<Str> = [
+    "a | | | x | y | | | | t | u | b | | |",
+    ". . . . . . . . . . ba . . . . . . . .",
+  ]
+  expect retimed(columns, 5, 15, 14, holds_first: true) == "a a x x y y y y y y y t t t u u b b b"
+  expect retimed(columns, 5, 15, 8, holds_first: true) == "a a a a a a x x y y y t u u b b b b b"
+}
+
 test "a passage has to be on the sheet" {
   expect retimed(["a b", ". ."], 2, 3, 2) fails Refusal.past_the_end
 }
 
 // Tries every length on a passage, up to one that's longer than the sheet.
-fn check_every_length(frames: [Frame], start: Size, end: Size) {
+fn check_every_length(frames: [Frame], start: Size, end: Size, holds_first: Bool) {
   layer_count = frames[0].stack.size
-  outcomes = List.filled_by(frames.size + 1, at => sync_model.retimed(frames, start, end, at + 1))
+  outcomes = List.filled_by(
+    frames.size + 1,
+    at => sync_model.retimed(frames, start, end, at + 1, holds_first),
+  )
   least = 1 + (outcomes.find_where(each => each is not none) else panic("no length is possible"))
   greatest = least + outcomes.count(each => each is not none) - 1
   for at, outcome in outcomes {
-    request = Request { start, end, length: at + 1 }
+    request = Request { start, end, length: at + 1, holds_first }
     expect (outcome is not none) == (least <= request.length <= greatest)
     expected = outcome else {
       expect plan(frames, layer_count, request) fails Refusal.out_of_range(least, greatest)
@@ -94,6 +112,10 @@ fn check_every_length(frames: [Frame], start: Size, end: Size) {
     expect planned.copies[start..end].sum() == request.length
     expect sync_model.is_in_sync(frames, after)
     expect model.keeps_the_rules(frames, after, 0, frames.size)
+    if holds_first {
+      expect planned.changes
+        == plan(frames, layer_count, Request { start, end, length: at + 1 }).changes
+    }
   }
 }
 
@@ -101,8 +123,9 @@ type ShortShot = Shot where it.beats.size <= 10
 
 test "every request on a short shot gets the model's answer" (shot: ShortShot) {
   frames = shot.sheet().frames
+  holds_first = each(false, true)
   for start in 0..frames.size {
-    for end in start + 1..=frames.size { check_every_length(frames, start, end) }
+    for end in start + 1..=frames.size { check_every_length(frames, start, end, holds_first) }
   }
 }
 
@@ -132,5 +155,18 @@ test "a busy passage among rests gets the model's answer" (seed: u64) {
   speech: List<Beat> = each([:pause], [:say(:ba)], [:say(:ba), :pause, :pause, :pause, :say(:wo)])
   passage = busy_beats(edit rng) + speech + busy_beats(edit rng)
   shot = Shot { layer_count: 2, beats: before + passage + calm_beats(edit rng) }
-  check_every_length(shot.sheet().frames, before.size, before.size + passage.size)
+  check_every_length(
+    shot.sheet().frames,
+    before.size,
+    before.size + passage.size,
+    each(false, true),
+  )
+}
+
+test "with --holds-first, a passage of long holds gets the model's answer" (seed: u64) {
+  var rng = random.new(seed)
+  before = calm_beats(edit rng)
+  passage = calm_beats(edit rng) + [each(Beat.pause, :say(:ba))] + calm_beats(edit rng)
+  shot = Shot { layer_count: 2, beats: before + passage + calm_beats(edit rng) }
+  check_every_length(shot.sheet().frames, before.size, before.size + passage.size, true)
 }

@@ -1,6 +1,7 @@
 // A slow, plain version of --keep-sync, written from its description. It moves one frame at a time,
 // tries every split, and counts the pictures that are really left. It shares no code with rests or
 // sync, and calls `timing` only for what a passage would do without the option.
+import ./holds_model
 import ./sheet { Frame }
 import ./timing { Request }
 
@@ -55,11 +56,18 @@ fn traded(take rests: List<Rest>, amount: Int) -> List<Rest>? {
 }
 
 // Retimes `start..end` as a passage of its own, and returns the copies of its frames.
-fn alone(frames: [Frame], start: Int, end: Int, change: Int) -> List<Int>? {
+fn alone(frames: [Frame], start: Int, end: Int, change: Int, holds_first: Bool) -> List<Int>? {
   if change == 0 { return List.filled(end - start, 1) }
   if start == end or end - start + change < 1 { return none }
-  request = Request { start, end, length: end - start + change }
-  copies = timing.plan(frames, frames[0].stack.size, request) catch _ { return none }
+  length = end - start + change
+  copies = if holds_first {
+    try holds_model.retimed(frames, start, end, length)
+  } else {
+    timing.plan(frames, frames[0].stack.size, Request { start, end, length }) catch _ {
+      return none
+    }
+  }
+
   copy copies[start..end]
 }
 
@@ -87,7 +95,13 @@ fn picture_count(frames: [Frame], copies: [Int]) -> Int {
 }
 
 // Returns none if the request is refused.
-pub fn retimed(frames: [Frame], start: Int, end: Int, length: Int) -> Outcome? {
+pub fn retimed(
+  frames: [Frame],
+  start: Int,
+  end: Int,
+  length: Int,
+  holds_first: Bool = false,
+) -> Outcome? {
   before = rests_from(frames, start - 1, -1)
   after = rests_from(frames, end, 1)
   change = length - (end - start)
@@ -100,11 +114,11 @@ pub fn retimed(frames: [Frame], start: Int, end: Int, length: Int) -> Outcome? {
     late = change - early
     rests = (traded(before, early) else continue) + (traded(after, late) else continue)
     if spoken.is_empty() {
-      return outcome(frames.size, start, try alone(frames, start, end, change), rests)
+      return outcome(frames.size, start, try alone(frames, start, end, change, holds_first), rests)
     }
 
-    lead_in = alone(frames, start, spoken[0], early) else continue
-    tail = alone(frames, spoken[spoken.size - 1] + 1, end, late) else continue
+    lead_in = alone(frames, start, spoken[0], early, holds_first) else continue
+    tail = alone(frames, spoken[spoken.size - 1] + 1, end, late, holds_first) else continue
     speech = List.filled(end - start - lead_in.size - tail.size, 1)
     way = outcome(frames.size, start, lead_in + speech + tail, rests)
 
