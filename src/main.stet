@@ -17,11 +17,12 @@ type Command =
   | retime(sheet: cli.FileOrDash, Retiming)
 
 data Retiming {
-  from: Frames = 1,  // the passage's first frame
-  to: Frames?,       // its last frame, if that isn't the sheet's last
-  length: Length,    // how many frames it should last
-  keep_sync: Bool,   // keep each sound on its frames, and let nearby holds make up the difference
-  out: cli.File?,    // save the revised sheet here, in place of printing it
+  from: Frames = 1,   // the passage's first frame
+  to: Frames?,        // its last frame, if that isn't the sheet's last
+  length: Length,     // how many frames it should last
+  keep_sync: Bool,    // keep each sound on its frames, and let nearby holds make up the difference
+  holds_first: Bool,  // take the change from the longest holds, and leave the action alone
+  out: cli.File?,     // save the revised sheet here, in place of printing it
 } where from <= (to else from), "--from is after --to"
 
 type Frames = Int where 1 <= it <= Size.largest(), "must be at least 1, and not too large"
@@ -36,6 +37,7 @@ Retiming is cli.Cli {
   to as "--to FRAME",
   length as "--length FRAMES",
   keep_sync as "--keep-sync",
+  holds_first as "--holds-first",
   out as "-o --out FILE"
 }
 
@@ -149,7 +151,7 @@ fn run_retime(file: cli.FileOrDash, retiming: Retiming) {
     }
   }
 
-  // What's retimed is the sheet that was read, and the passage and length that were asked for.
+  // What's retimed is the sheet that was read, and the passage, length and way that were asked for.
   claim before retime(given, asked) {
     last load returned loaded and given == loaded and is_as_asked(asked, retiming, given)
   }
@@ -177,7 +179,13 @@ fn run_retime(file: cli.FileOrDash, retiming: Retiming) {
 
   // With no --to, a --from that's past the end makes a passage that's refused for that reason.
   end = retiming.to else max(sheet.frames.size, retiming.from)
-  request = Request { start: retiming.from - 1, end, length: retiming.length }
+  request = Request {
+    start: retiming.from - 1,
+    end,
+    length: retiming.length,
+    holds_first: retiming.holds_first,
+  }
+
   (retimed, changed_rests) = if retiming.keep_sync {
     synced = retime_in_sync(sheet, request) catch refusal {
       fail Failure { outcome: :refused, message: explain_sync(refusal, request, sheet.frames.size) }
@@ -200,6 +208,7 @@ fn run_retime(file: cli.FileOrDash, retiming: Retiming) {
 spec fn is_as_asked(request: Request, retiming: Retiming, sheet: Sheet) -> Bool {
   request.start + 1 == retiming.from
     and request.length == retiming.length
+    and request.holds_first == retiming.holds_first
     and if retiming.to is some(to) {
       request.end == to
     } else {

@@ -354,15 +354,18 @@ test "with --keep-sync, the saved file is in sync, or the old one is left alone"
   })
 }
 
-// Retimes a sheet with --keep-sync. Both sheets are given as their columns, as `text_of` takes
-// them.
-fn check_in_sync(options: Str, old_columns: [Str], new_columns: [Str], stderr: Str) {
+// Retimes a sheet. Both sheets are given as their columns, as `text_of` takes them.
+fn check_retiming(options: Str, old_columns: [Str], new_columns: [Str], stderr: Str) {
   with_tool(() => {
     scenarios.write_file("drawn", text_of(old_columns))
-    result = run_command("retime drawn {options} --keep-sync")
+    result = run_command("retime drawn {options}")
     expect result.exit_code == 0 and result.stderr == stderr
     expect cells_of(result.stdout) == cells_of(text_of(new_columns))
   })
+}
+
+fn check_in_sync(options: Str, old_columns: [Str], new_columns: [Str], stderr: Str) {
+  check_retiming("{options} --keep-sync", old_columns, new_columns, stderr)
 }
 
 fn cells_of(text: Str) -> List<List<Str>> { text.lines().map(line => line.words().list()) }
@@ -436,4 +439,157 @@ test "a lead-in gives every frame when the tail would lose a picture" with scena
     ],
     "frames 1 to 3 now last 5\n",
   )
+}
+
+fn check_holds_first(options: Str, old_columns: [Str], new_columns: [Str]) {
+  check_retiming("{options} --holds-first", old_columns, new_columns, "")
+}
+
+test "--holds-first takes a whole cut from the hold" with scenarios {
+  check_holds_first(
+    "--length 30",
+    [
+      "R1 | R2 | R3 | R4 | R5 | R6 | stand | | | | | | | | | | | | | | | | | | | | | | |",
+      ". ".repeat(36),
+    ],
+    ["R1 | R2 | R3 | R4 | R5 | R6 | stand | | | | | | | | | | | | | | | | |", ". ".repeat(30)],
+  )
+}
+
+test "two holds give frames in turn, and a dropped frame's note stays with its hold"
+    with scenarios {
+  original = """
+    frame  Ada    speech
+        1  sit    .
+        2  |      .
+        3  |      .
+        4  |      .
+        5  |      .
+        6  R1     .
+        7  |      .
+        8  stand  .
+        9  |      .       # blink
+       10  |      .
+       11  |      .       # breathe
+       12  |      .
+       13  talk   bá
+       14  talk2  wo
+
+    """
+  stdout = """
+    frame  Ada    speech
+        1  sit    .
+        2  |      .
+        3  |      .
+        4  |      .
+        5  R1     .
+        6  |      .
+        7  stand  .
+        8  |      .       # blink
+        9  |      .       # breathe
+       10  talk   bá
+       11  talk2  wo
+
+    """
+  with_tool(() => {
+    expect run_command("retime - --from 1 --to 12 --length 9 --holds-first", input: original)
+      == CommandResult { stdout }
+  })
+}
+
+test "the later of two longest holds grows, counting only frames in the passage" with scenarios {
+  original = """
+    frame  Ada    speech
+        1  sit    .
+        2  |      .
+        3  |      .
+        4  |      .
+        5  |      .
+        6  |      .
+        7  R1     .
+        8  |      .
+        9  look   .
+       10  |      .
+       11  |      .
+       12  |      .
+       13  R2     .
+       14  stand  .
+       15  |      .
+       16  |      .
+       17  |      .       # cut
+
+    """
+  stdout = """
+    frame  Ada    speech
+        1  sit    .
+        2  |      .
+        3  |      .
+        4  |      .
+        5  |      .
+        6  |      .
+        7  R1     .
+        8  |      .
+        9  look   .
+       10  |      .
+       11  |      .
+       12  |      .
+       13  R2     .
+       14  stand  .
+       15  |      .
+       16  |      .
+       17  |      .       # cut
+       18  |      .
+       19  |      .
+       20  |      .
+
+    """
+  with_tool(() => {
+    expect run_command("retime - --from 4 --to 17 --length 17 --holds-first", input: original)
+      == CommandResult { stdout }
+  })
+}
+
+test "the action gives what the hold can't" with scenarios {
+  check_holds_first(
+    "--length 7",
+    ["R1 | R2 | R3 | stand | | | |", ". ".repeat(11)],
+    ["R1 | R2 R3 | stand |", ". ".repeat(7)],
+  )
+}
+
+test "a background that's held behind action isn't a long hold" with scenarios {
+  check_holds_first(
+    "--length 6",
+    ["market | | |", "R1 | R2 |", ". ".repeat(4)],
+    ["market | | | | |", "R1 | | R2 | |", ". ".repeat(6)],
+  )
+}
+
+test "a cycle keeps its bracket while the hold after it grows" with scenarios {
+  check_holds_first(
+    "--length 19",
+    ["[W1 | W2 |] : : : : : : : : stand | |", ". ".repeat(15)],
+    ["[W1 | W2 |] : : : : : : : : stand | | | | | |", ". ".repeat(19)],
+  )
+}
+
+test "with both options, the lead-in's hold takes the frames that the rest gives" with scenarios {
+  check_in_sync(
+    "--from 8 --to 16 --length 13 --holds-first",
+    ["wait | | | | | | R1 | R2 | look | | talk talk2", ". . . . . . . . . . . . . . bá wo"],
+    ["wait | | R1 | R2 | look | | | | | | talk talk2", ". . . . . . . . . . . . . . bá wo"],
+    "frames 1 to 7 now last 3\n",
+  )
+}
+
+test "--holds-first is refused in the same words, and writes nothing" with scenarios {
+  option = each("", " --holds-first")
+  with_tool(() => {
+    scenarios.write_file("drawn", text_of(["R1 | R2 | stand | | | |", ". ".repeat(9)]))
+    expect run_command("retime drawn --length 2 -o new{option}") == failure(
+      1,
+      "can't shorten frames 1 to 9 to 2: their drawings and speech need at least 3 frames",
+    )
+    expect read_file("new") is none
+  })
 }

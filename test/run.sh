@@ -125,6 +125,7 @@ expect_exit 3 onto_full_disk
 
 expect_exit 0 "$PROGRAM" retime --help
 expect_text out --keep-sync
+expect_text out --holds-first
 
 expect_exit 2 "$PROGRAM" expand missing
 expect_text err 'no such file or folder'
