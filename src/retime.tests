@@ -79,8 +79,9 @@ test "a note whose whole hold is gone goes to the next frame" {
 test "a revised sheet reads back as the retimed frames" (sample: Sample, ends: Ends) {
   sheet = sample.sheet()
   (start, end) = ends.within(sheet.frames.size)
+  holds_first = each(false, true)
   for length in 1..=2 * (end - start) {
-    revised = retime(sheet, Request { start, end, length }) catch _ { continue }
+    revised = retime(sheet, Request { start, end, length, holds_first }) catch _ { continue }
     text = writer.shorthand(revised)
     expect reader.parse(text).frames == revised.frames
       and reader.parse(text).layers == revised.layers
@@ -117,8 +118,9 @@ test "each note is written once, on the row that README.md gives it, in its old 
   sheet = sample.sheet()
   notes = model.notes_of(sample.text())
   (start, end) = ends.within(sheet.frames.size)
+  holds_first = each(false, true)
   for length in 1..=2 * (end - start) {
-    request = Request { start, end, length }
+    request = Request { start, end, length, holds_first }
     rows = old_rows(timing.plan(sheet.frames, sheet.layers.size, request) catch _ { continue })
     moved = notes.map(note => Note { ..note, row: row_for(note, sheet.frames, rows) })
     expect model.notes_of(revised_text(sample.text(), request))
@@ -130,8 +132,9 @@ test "a note is still beside its hold, if any frame of that is left" (sample: Sa
   sheet = sample.sheet()
   notes = model.notes_of(sample.text()).filter(note => note.is_beside and note.row > 0)
   (start, end) = ends.within(sheet.frames.size)
+  holds_first = each(false, true)
   for length in 1..=2 * (end - start) {
-    request = Request { start, end, length }
+    request = Request { start, end, length, holds_first }
     rows = old_rows(timing.plan(sheet.frames, sheet.layers.size, request) catch _ { continue })
     written = model.notes_of(revised_text(sample.text(), request))
     for note in notes {
@@ -161,8 +164,9 @@ test "any cycle that's wholly before or after the passage is only moved" (
 ) {
   sheet = sample.sheet()
   (start, end) = ends.within(sheet.frames.size)
+  holds_first = each(false, true)
   for length in 1..=2 * (end - start) {
-    revised = retime(sheet, Request { start, end, length }) catch _ { continue }
+    revised = retime(sheet, Request { start, end, length, holds_first }) catch _ { continue }
     shift = length - (end - start)
     for index, layer in sheet.layers {
       kept = revised.layers[index].cycles
@@ -225,9 +229,10 @@ test "a sheet that's kept in sync reads back, with each note on its row" (
   sheet = sample.sheet()
   notes = model.notes_of(sample.text())
   (start, end) = ends.within(sheet.frames.size)
+  holds_first = each(false, true)
   for length in 1..=sheet.frames.size {
-    outcome = sync_model.retimed(sheet.frames, start, end, length) else continue
-    text = synced_text(sample.text(), Request { start, end, length })
+    outcome = sync_model.retimed(sheet.frames, start, end, length, holds_first) else continue
+    text = synced_text(sample.text(), Request { start, end, length, holds_first })
     expect model.line_of_mistake(text) is none
     expect model.frames_of(text) == timing.apply(sheet.frames, outcome.copies)
 
