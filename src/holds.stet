@@ -1,4 +1,7 @@
 // Finds long holds, and decides which of a passage's give or take frames with --holds-first.
+import ./proofs/chains { is_gentle_cut }
+import ./proofs/cuts { has_layers, one_can_go }
+import ./proofs/order { keeps_every_exposure }
 import ./sheet { Frame }
 
 // No long hold is cut below this many frames, so action on ones and twos has none to give.
@@ -13,7 +16,10 @@ pub fn long_holds(frames: [Frame], start: Size, end: Size) -> List<LongHold> {
   proved require start <= end <= frames.size
 
   claim are_in_order(result) and every hold in result {
-    start <= hold.start and hold.end <= end and is_still(frames, hold.start, hold.end)
+    start <= hold.start
+      and hold.end <= end
+      and hold.end - hold.start >= 3
+      and is_still(frames, hold.start, hold.end)
   }
 
   var holds = List<LongHold>(), run_start = start
@@ -42,6 +48,8 @@ pub spec fn are_in_order(holds: [LongHold]) -> Bool {
 pub fn frame_to_repeat(frames: [Frame], start: Size, end: Size) -> Size? {
   proved require start <= end <= frames.size
 
+  claim if result is some(at) { start <= at < end and frames[at].sound is none }
+
   var chosen: Size? = none, longest = 0
   for hold in long_holds(frames, start, end) {
     if hold.size() < longest { continue }
@@ -57,20 +65,37 @@ pub fn frame_to_repeat(frames: [Frame], start: Size, end: Size) -> Size? {
 // Drops as many as `surplus` frames from the long holds of the passage `start..end`, or else all
 // that they can spare. Returns the number of copies of each frame.
 pub fn cut(frames: [Frame], start: Size, end: Size, surplus: Size) -> List<Int> {
-  proved require start <= end <= frames.size
+  proved require start < end <= frames.size, has_layers(frames, frames[0].stack.size)
+
+  claim is_gentle_cut(frames, frames[0].stack.size, start, end, result)
+  claim frames.size - result.sum() <= surplus
 
   holds = long_holds(frames, start, end)
   shares = shares_of(surplus, holds, spare_counts(frames, holds))
 
   // Going backward leaves the earlier holds every frame that `spare_counts` promised them.
   var copies = List.filled(frames.size, 1)
-  for index, hold in reverse holds { hold.give(frames, shares[index], edit copies) }
+  for index, hold in reverse holds {
+    invariant is_gentle_cut(frames, frames[0].stack.size, start, end, copies)
+    invariant 0 <= index <= holds.size and frames.size - copies.sum() <= shares[index..].sum()
+    invariant every at, count in copies {
+      count == 1 or (index < holds.size and at >= holds[index].start)
+    }
+
+    hold.give(frames, shares[index], edit copies)
+  }
+
   copies
 }
 
 // How many frames each hold can give. It keeps its speech, and a frame of each pause that ends in
 // it without having kept one. Waiting that long lets the holds give the most between them.
 fn spare_counts(frames: [Frame], holds: [LongHold]) -> List<Int> {
+  proved require every hold in holds { hold.end - hold.start >= 3 }
+
+  claim result.size == holds.size
+  claim every index, count in result { 0 <= count <= holds[index].end - holds[index].start - 2 }
+
   // The pause that runs on to frame `bare_until` has kept no frame so far.
   var counts = List<Int>(), bare_until = -1
   for hold in holds {
@@ -93,15 +118,42 @@ fn spare_counts(frames: [Frame], holds: [LongHold]) -> List<Int> {
 
 // How many frames each hold gives, if each comes from whichever is then longest, or on a tie later.
 fn shares_of(surplus: Size, holds: [LongHold], spare_counts: [Int]) -> List<Int> {
+  proved require spare_counts.size == holds.size, every count in spare_counts { count >= 0 }
+
+  claim result.size == holds.size and result.sum() == min(surplus, spare_counts.sum())
+  claim every index, share in result { 0 <= share <= spare_counts[index] }
+
   // There's a turn for each spare frame, with the length that its hold has by then.
   var turns = List<Turn>()
   for index, hold in holds {
-    for given in 0..spare_counts[index] { turns.push(Turn { length: hold.size() - given, index }) }
+    invariant turns.size == spare_counts[..index].sum()
+      and every turn in turns { turn.index < index }
+    invariant every i in 0..holds.size {
+      turns.count(turn => turn.index == i) == if i < index { spare_counts[i] } else { 0 }
+    }
+
+    for given in 0..spare_counts[index] {
+      invariant turns.size == spare_counts[..index].sum() + given
+        and every turn in turns { turn.index <= index }
+      invariant every i in 0..holds.size {
+        turns.count(turn => turn.index == i)
+          == if i < index { spare_counts[i] } else if i == index { given } else { 0 }
+      }
+
+      turns.push(Turn { length: hold.size() - given, index })
+    }
   }
 
   turns.sort_by(turn => (-turn.length, -turn.index))
+  prove every i in 0..holds.size { turns.count(turn => turn.index == i) == spare_counts[i] }
   var shares = List.filled(holds.size, 0)
-  for turn in turns.first_items(surplus) { shares[turn.index] += 1 }
+  for taken, turn in turns.first_items(surplus) {
+    invariant shares.size == holds.size and shares.sum() == taken
+    invariant every i, share in shares { share == turns[..taken].count(each => each.index == i) }
+
+    shares[turn.index] += 1
+  }
+
   shares
 }
 
@@ -109,13 +161,57 @@ data Turn { length: Int, index: Size }
 
 // Drops the hold's last `amount` frames, passing over speech and all that's left of a pause.
 fn LongHold.give(self, frames: [Frame], amount: Int, edit copies: [Int]) {
+  proved require is_still(frames, @start, @end), 0 <= amount < @end - @start
+  proved require has_layers(frames, frames[0].stack.size), copies.size == frames.size
+  proved require every at, count in copies {
+    count == 1 or (count == 0 and at >= @end and frames[at].sound is none)
+  }
+
+  proved require every column in 0..=frames[0].stack.size + 1 {
+    keeps_every_exposure(frames, copies, column)
+  }
+
+  claim copies.size == frames.size and (old copies).sum() - copies.sum() <= amount
+  claim every at, count in copies {
+    count == (old copies)[at] or (count == 0 and @start <= at < @end and frames[at].sound is none)
+  }
+
+  claim every column in 0..=frames[0].stack.size + 1 {
+    keeps_every_exposure(frames, copies, column)
+  }
+
   var next_kept = @end, given = 0
   while next_kept < frames.size and copies[next_kept] == 0 { next_kept += 1 }
   for at in reverse @start..@end {
+    invariant copies.size == frames.size and (old copies).sum() - copies.sum() == given <= amount
+    invariant at <= next_kept <= frames.size
+      and (next_kept == frames.size or copies[next_kept] == 1)
+    invariant every i in at..next_kept { frames[i].sound is none }
+    invariant next_kept < @end or given == @end - at
+    invariant every i, count in copies {
+      count == (old copies)[i] or (count == 0 and at <= i < @end and frames[i].sound is none)
+    }
+
+    invariant every column in 0..=frames[0].stack.size + 1 {
+      keeps_every_exposure(frames, copies, column)
+    }
+
     is_in_a_longer_pause = is_silent(frames, at - 1) or is_silent(frames, next_kept)
     if given < amount and is_silent(frames, at) and is_in_a_longer_pause {
+      spec was = copies
       copies[at] = 0
       given += 1
+      prove every column in 0..=frames[0].stack.size + 1 {
+        keeps_every_exposure(frames, copies, column)
+      } by {
+        spec looks_back = if column == frames[0].stack.size {
+          at > 0 and frames[at - 1].sound is none
+        } else {
+          at > @start
+        }
+
+        one_can_go(frames, column, was, copies, at, if looks_back { at - 1 } else { next_kept })
+      }
     } else {
       next_kept = at
     }

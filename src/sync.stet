@@ -1,4 +1,5 @@
 // Plans a retiming that moves no sound, by trading frames between the passage and its rests.
+import ./proofs/cuts { has_layers }
 import ./proofs/order { keeps_every_exposure }
 import ./proofs/trades { is_resized }
 import ./rests { Change, Side, is_third_or_later }
@@ -56,6 +57,8 @@ pub fn lengths(frames: [Frame], layer_count: Size, start: Size, end: Size) -> (I
 }
 
 pub fn plan(frames: [Frame], layer_count: Size, request: Request) -> Plan {
+  proved require has_layers(frames, layer_count)
+
   claim if succeeds { changes_only_rests(frames, request, result.copies) }
   claim if succeeds {
     result.copies.sum() == frames.size and every at, frame in frames {
@@ -237,7 +240,7 @@ fn Stretch.resize(
   edit copies: [Int],
 ) {
   proved require @is_in(frames, layer_count), change >= -@spare, change == 0 or @start < @end
-  proved require copies.size == frames.size
+  proved require copies.size == frames.size, has_layers(frames, layer_count)
   proved require every at, count in copies { count == 1 or at < @start - 1 or at > @end }
   proved require every column in 0..=layer_count { keeps_every_exposure(frames, copies, column) }
 

@@ -1,7 +1,11 @@
 // Decides how many times each frame appears in a retimed sheet. Only whole frames are repeated or
 // dropped, so the layers and the speech can't slip against each other.
 import ./holds
-import ./proofs/copies { copied }
+import ./proofs/chains {
+  chains_agree, cutting_costs_nothing, is_chain, is_within_reach, left_by, stays_inside,
+}
+import ./proofs/copies as lemmas { copied }
+import ./proofs/cuts { has_layers }
 import ./proofs/order {
   changes_after, exposure_start, keeps_every_exposure, order_is_kept, order_needs_every_exposure,
   order_of,
@@ -58,6 +62,8 @@ pub spec fn is_shortest(frames: [Frame], last_column: Int, request: Request, len
 
 // Returns the number of copies of each frame.
 pub fn plan(frames: [Frame], layer_count: Size, request: Request) -> List<Int> {
+  proved require has_layers(frames, layer_count)
+
   claim if succeeds {
     request.end <= frames.size
       and result.size == frames.size
@@ -79,7 +85,7 @@ pub fn plan(frames: [Frame], layer_count: Size, request: Request) -> List<Int> {
   claim if succeeds {
     every copies: [Int] {
       if is_valid_plan(frames, layer_count + 1, request, copies)
-          and passage_length(request, copies) == request.length {
+          and passage_length(request, copies) <= request.length {
         keeps_every_exposure(frames, result, layer_count + 1)
       }
     }
@@ -108,16 +114,12 @@ pub fn plan(frames: [Frame], layer_count: Size, request: Request) -> List<Int> {
     extra = request.length - size
     if request.holds_first
         and holds.frame_to_repeat(frames, request.start, request.end) is some(repeated) {
-      return lengthen(List.filled_by(frames.size, at => at == repeated), extra)
+      var copies = List.filled(frames.size, 1)
+      copies[repeated] += extra
+      return copies
     }
 
     return lengthen(is_free, extra)
-  }
-
-  if request.holds_first {
-    least = size - spare_count(frames, layer_count, request.start, request.end)
-    if request.length < least { fail Refusal.too_short(least) }
-    return shorten_holds_first(frames, layer_count, request)
   }
 
   // The holds are the frames that can go without losing a picture. Plain repeats go first.
@@ -131,7 +133,7 @@ pub fn plan(frames: [Frame], layer_count: Size, request: Request) -> List<Int> {
     is_hold,
     size - is_hold.count(hold => hold),
   )
-  if surplus <= is_hold.count(hold => hold) {
+  if surplus <= is_hold.count(hold => hold) and not request.holds_first {
     is_repeat =
       List.filled_by(frames.size, at => at + 1 < request.end and frames[at] == frames[at + 1])
     return shorten(is_hold, is_repeat, surplus)
@@ -142,28 +144,56 @@ pub fn plan(frames: [Frame], layer_count: Size, request: Request) -> List<Int> {
   shortest = size - is_spare.count(spare => spare)
   proof no_plan_is_shorter(frames, layer_count, request, is_free, is_spare, shortest)
   if request.length < shortest { fail Refusal.too_short(shortest) }
+  if request.holds_first { return shorten_holds_first(frames, layer_count, request) }
   shorten(favor_pictures(frames, layer_count, is_hold, is_spare), is_hold, surplus)
 }
 
 // The long holds give what they can, and what's left of the passage is then shortened as usual.
 fn shorten_holds_first(frames: [Frame], layer_count: Size, request: Request) -> List<Int> {
+  proved require has_layers(frames, layer_count), request.end <= frames.size
+  proved require request.length < request.end - request.start,
+    is_within_reach(frames, layer_count, request)
+
+  claim result.size == frames.size and passage_length(request, result) == request.length
+  claim stays_inside(frames, request.start, request.end, result)
+  claim every column in 0..=layer_count { keeps_every_exposure(frames, result, column) }
+  claim if is_within_reach(frames, layer_count + 1, request) {
+    keeps_every_exposure(frames, result, layer_count + 1)
+  }
+
   surplus = request.end - request.start - request.length
   cut = holds.cut(frames, request.start, request.end, surplus)
   given = frames.size - cut.sum()
   if given == surplus { return cut }
 
   remainder = Request { start: request.start, end: request.end - given, length: request.length }
+  proof lemmas.size_is_the_sum(frames, cut, cut.size)
+  proof lemmas.no_frame_is_invented(frames, cut, cut.size)
+  proof cutting_costs_nothing(frames, layer_count, layer_count, request, cut, remainder)
+  proof cutting_costs_nothing(frames, layer_count, layer_count + 1, request, cut, remainder)
   second = plan(apply(frames, cut), layer_count, remainder) catch _ {
+    // So the option adds no refusal, and no panic in the place of one.
+    prove false
     panic("cutting long holds leaves the passage's shortest length as it was")
   }
 
-  chain(cut, second)
+  copies = chain(cut, second)
+  proof chains_agree(frames, layer_count, request.start, request.end, cut, second, copies)
+  copies
 }
 
 // The plan that does what `cut` does, and then what `second` does to the frames that are left.
 fn chain(cut: [Int], second: [Int]) -> List<Int> {
+  proved require second.size == cut.sum(), every count in cut { 0 <= count <= 1 }
+
+  claim is_chain(cut, second, result)
+
   var copies = List<Int>(), kept = 0
-  for count in cut {
+  for at, count in cut {
+    invariant copies.size == at and kept == cut[..at].sum() and 0 <= kept <= second.size
+    invariant every i in 0..at { cut[i] == 1 or copies[i] == 0 }
+    invariant left_by(cut, copies, at) == second[..kept]
+
     copies.push(if count == 0 { 0 } else { second[kept] })
     kept += count
   }

@@ -1,0 +1,258 @@
+// Why a plan for the frames that a cut leaves is as good as a plan for the frames before the cut.
+import ../sheet { Frame }
+import ../timing { Request, is_valid_plan, passage_length }
+import ./copies { copied, size_is_the_sum }
+import ./cuts { a_stand_in_serves, a_stand_in_stays, can_stand_in, has_layers }
+import ./order { keeps_every_exposure, order_is_kept, order_needs_every_exposure, order_of }
+
+// Whether a plan changes only silent frames in `start..end`.
+pub spec fn stays_inside(frames: [Frame], start: Int, end: Int, copies: [Int]) -> Bool {
+  copies.size <= frames.size and every at, count in copies {
+    count == 1 or (count >= 0 and start <= at < end and frames[at].sound is none)
+  }
+}
+
+// Whether a plan only drops silent frames in `start..end`, and keeps every picture and pause.
+pub spec fn is_gentle_cut(
+  frames: [Frame],
+  layer_count: Int,
+  start: Int,
+  end: Int,
+  cut: [Int],
+) -> Bool {
+  0 <= start <= end <= frames.size == cut.size
+    and stays_inside(frames, start, end, cut)
+    and every count in cut { 0 <= count <= 1 }
+    and every column in 0..=layer_count + 1 { keeps_every_exposure(frames, cut, column) }
+}
+
+// The counts in `copies` of those of the first `n` frames that `cut` leaves.
+pub spec fn left_by(cut: [Int], copies: [Int], n: Int) -> [Int] {
+  if n <= 0 or n > cut.size or n > copies.size { return [] }
+  if cut[n - 1] == 0 {
+    left_by(cut, copies, n - 1)
+  } else {
+    left_by(cut, copies, n - 1) + [copies[n - 1]]
+  }
+}
+
+proof fn later_items_are_ignored(
+  frames: [Frame],
+  more_frames: [Frame],
+  copies: [Int],
+  more_copies: [Int],
+  n: Int,
+) {
+  require 0 <= n <= frames.size, n <= copies.size
+  require frames.is_prefix_of(more_frames), copies.is_prefix_of(more_copies)
+  claim copied(more_frames, more_copies, n) == copied(frames, copies, n)
+
+  if n > 0 {
+    later_items_are_ignored(frames, more_frames, copies, more_copies, n - 1)
+  }
+}
+
+// A plan that drops all that `cut` does makes the same frames as its other counts do after the cut.
+proof fn both_make_the_same(frames: [Frame], cut: [Int], copies: [Int], n: Int) {
+  require 0 <= n <= frames.size, cut.size == frames.size, copies.size == frames.size
+  require every at, count in cut { count == 1 or (count == 0 and copies[at] == 0) }
+
+  spec left = copied(frames, cut, n)
+  spec second = left_by(cut, copies, n)
+  claim left.size == cut[..n].sum() and second.size == left.size
+  claim second.sum() == copies[..n].sum()
+  claim copied(left, second, left.size) == copied(frames, copies, n)
+
+  if n == 0 { return }
+  both_make_the_same(frames, cut, copies, n - 1)
+  later_items_are_ignored(
+    copied(frames, cut, n - 1),
+    left,
+    left_by(cut, copies, n - 1),
+    second,
+    cut[..n - 1].sum(),
+  )
+}
+
+// And one of the two stays inside the passage just if the other does.
+proof fn both_stay_inside(
+  frames: [Frame],
+  start: Int,
+  end: Int,
+  cut: [Int],
+  copies: [Int],
+  n: Int,
+) {
+  require 0 <= n <= frames.size, 0 <= start <= end <= frames.size
+  require cut.size == frames.size, copies.size == frames.size, stays_inside(frames, start, end, cut)
+  require every at, count in cut { count == 1 or (count == 0 and copies[at] == 0) }
+  claim stays_inside(frames, start, end, copies[..n]) == stays_inside(
+    copied(frames, cut, n),
+    start,
+    end - cut.size + cut.sum(),
+    left_by(cut, copies, n),
+  )
+
+  if n == 0 { return }
+  both_stay_inside(frames, start, end, cut, copies, n - 1)
+  both_make_the_same(frames, cut, copies, n - 1)
+  if cut[n - 1] == 1 {
+    prove cut[..start].sum() == start
+    prove cut[end..].sum() == cut.size - end
+    prove (start <= n - 1 < end) == (start <= cut[..n - 1].sum() < end - cut.size + cut.sum())
+  }
+}
+
+// Whether `copies` does what `cut` does, and then what `second` does to the frames that are left.
+pub spec fn is_chain(cut: [Int], second: [Int], copies: [Int]) -> Bool {
+  copies.size == cut.size
+    and every at, count in cut { count == 1 or (count == 0 and copies[at] == 0) }
+    and second == left_by(cut, copies, cut.size)
+}
+
+// The chain keeps the rules just if its second part does.
+pub proof fn chains_agree(
+  frames: [Frame],
+  layer_count: Int,
+  start: Int,
+  end: Int,
+  cut: [Int],
+  second: [Int],
+  copies: [Int],
+) {
+  require is_gentle_cut(frames, layer_count, start, end, cut), is_chain(cut, second, copies)
+
+  spec left = copied(frames, cut, cut.size)
+  claim second.size == left.size == cut.sum() and second.sum() == copies.sum()
+  claim stays_inside(frames, start, end, copies)
+    == stays_inside(left, start, end - cut.size + cut.sum(), second)
+  claim every column in 0..=layer_count + 1 {
+    keeps_every_exposure(frames, copies, column) == keeps_every_exposure(left, second, column)
+  }
+
+  both_make_the_same(frames, cut, copies, cut.size)
+  both_stay_inside(frames, start, end, cut, copies, cut.size)
+  prove every column in 0..=layer_count + 1 {
+    keeps_every_exposure(frames, copies, column) == keeps_every_exposure(left, second, column)
+  } by {
+    order_is_kept(frames, cut, column)
+    if keeps_every_exposure(frames, copies, column) {
+      order_is_kept(frames, copies, column)
+      order_needs_every_exposure(left, second, column)
+    } else if keeps_every_exposure(left, second, column) {
+      order_is_kept(left, second, column)
+      order_needs_every_exposure(frames, copies, column)
+    }
+  }
+}
+
+// Whether some valid plan gives the passage the requested length, or less.
+pub spec fn is_within_reach(frames: [Frame], last_column: Int, request: Request) -> Bool {
+  any copies: [Int] {
+    is_valid_plan(frames, last_column, request, copies)
+      and passage_length(request, copies) <= request.length
+  }
+}
+
+// Whether `cut` is gentle, and `remainder` asks for the same length from what it leaves.
+pub spec fn leaves(
+  frames: [Frame],
+  layer_count: Int,
+  request: Request,
+  cut: [Int],
+  remainder: Request,
+) -> Bool {
+  is_gentle_cut(frames, layer_count, request.start, request.end, cut)
+    and remainder.start == request.start
+    and remainder.end == request.end - cut.size + cut.sum()
+    and remainder.length == request.length
+}
+
+// A length that was within reach before a gentle cut still is after it.
+pub proof fn cutting_costs_nothing(
+  frames: [Frame],
+  layer_count: Int,
+  last_column: Int,
+  request: Request,
+  cut: [Int],
+  remainder: Request,
+) {
+  require has_layers(frames, layer_count), 0 <= last_column <= layer_count + 1
+  require leaves(frames, layer_count, request, cut, remainder)
+  claim if is_within_reach(frames, last_column, request) {
+    is_within_reach(copied(frames, cut, cut.size), last_column, remainder)
+  }
+
+  prove every copies: [Int] {
+    if is_valid_plan(frames, last_column, request, copies)
+        and passage_length(request, copies) <= request.length {
+      is_within_reach(copied(frames, cut, cut.size), last_column, remainder)
+    }
+  } by {
+    prove every column in 0..=last_column { keeps_every_exposure(frames, copies, column) } by {
+      order_needs_every_exposure(frames, copies, column)
+    }
+
+    stand_ins_take_over(frames, layer_count, last_column, request, cut, remainder, copies, 0)
+  }
+}
+
+// From frame `at` on, each frame that `copies` keeps and `cut` drops is swapped for its stand-in.
+proof fn stand_ins_take_over(
+  frames: [Frame],
+  layer_count: Int,
+  last_column: Int,
+  request: Request,
+  cut: [Int],
+  remainder: Request,
+  copies: [Int],
+  at: Int,
+) {
+  require has_layers(frames, layer_count), 0 <= last_column <= layer_count + 1
+  require leaves(frames, layer_count, request, cut, remainder)
+  require copies.size == frames.size, stays_inside(frames, request.start, request.end, copies)
+  require every column in 0..=last_column { keeps_every_exposure(frames, copies, column) }
+  require passage_length(request, copies) <= request.length
+  require 0 <= at <= frames.size, every i in 0..at { cut[i] == 1 or copies[i] == 0 }
+  decreases frames.size - at
+
+  spec left = copied(frames, cut, cut.size)
+  claim is_within_reach(left, last_column, remainder)
+
+  if at == frames.size {
+    spec second = left_by(cut, copies, at)
+    chains_agree(frames, layer_count, request.start, request.end, cut, second, copies)
+    prove every column in 0..=last_column {
+      order_of(copied(left, second, left.size), column) == order_of(left, column)
+    } by {
+      order_is_kept(left, second, column)
+    }
+
+    prove is_valid_plan(left, last_column, remainder, second)
+  } else if cut[at] == 1 or copies[at] == 0 {
+    stand_ins_take_over(frames, layer_count, last_column, request, cut, remainder, copies, at + 1)
+  } else {
+    a_stand_in_stays(frames, layer_count, cut, at)
+    prove every heir in 0..frames.size {
+      if cut[heir] > 0 and can_stand_in(frames, layer_count, at, heir) {
+        is_within_reach(left, last_column, remainder)
+      }
+    } by {
+      spec swapped = copies.with_item_at(at, 0).with_item_at(heir, 1)
+      prove every column in 0..=last_column { keeps_every_exposure(frames, swapped, column) } by {
+        a_stand_in_serves(frames, layer_count, column, copies, swapped, at, heir)
+      }
+
+      stand_ins_take_over(
+        frames,
+        layer_count,
+        last_column,
+        request,
+        cut,
+        remainder,
+        swapped,
+        at + 1,
+      )
+    }
+  }
+}
