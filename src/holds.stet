@@ -12,6 +12,34 @@ pub data LongHold { start: Size, end: Size }
 
 fn LongHold.size(self) -> Int { @end - @start }
 
+// Whether frame `at` is in a long hold of `start..end`, and isn't one of its first two.
+pub spec fn is_late_in_a_hold(frames: [Frame], start: Int, end: Int, at: Int) -> Bool {
+  0 <= start <= at - 2
+    and at < end <= frames.size
+    and frames[at].stack == frames[at - 1].stack
+    and frames[at].stack == frames[at - 2].stack
+}
+
+pub spec fn is_in_a_long_hold(frames: [Frame], start: Int, end: Int, at: Int) -> Bool {
+  is_late_in_a_hold(frames, start, end, at)
+    or is_late_in_a_hold(frames, start, end, at + 1)
+    or is_late_in_a_hold(frames, start, end, at + 2)
+}
+
+// Whether the long holds of `start..end` can surely make it longer by `change`, or shorter if
+// that's negative. It leaves out cuts in a passage with speech, which are only tested.
+pub spec fn can_make(frames: [Frame], start: Int, end: Int, change: Int) -> Bool {
+  if not (0 <= start <= end <= frames.size) { return false }
+  if change >= 0 {
+    return any at in start..end {
+      frames[at].sound is none and is_in_a_long_hold(frames, start, end, at)
+    }
+  }
+
+  (every at in start..end { frames[at].sound is none })
+    and -change <= range_list(start, end).count(at => is_late_in_a_hold(frames, start, end, at))
+}
+
 pub fn long_holds(frames: [Frame], start: Size, end: Size) -> List<LongHold> {
   proved require start <= end <= frames.size
 
@@ -22,8 +50,29 @@ pub fn long_holds(frames: [Frame], start: Size, end: Size) -> List<LongHold> {
       and is_still(frames, hold.start, hold.end)
   }
 
+  // None is missed, and each is found whole.
+  claim every at in start..end {
+    is_in_a_long_hold(frames, start, end, at) == any hold in result { hold.start <= at < hold.end }
+  }
+
+  claim result.sum(hold => hold.end - hold.start - 2)
+    == range_list(start, end).count(at => is_late_in_a_hold(frames, start, end, at))
+
   var holds = List<LongHold>(), run_start = start
   for at in start..end {
+    invariant start <= run_start <= at and (at < end or run_start == end)
+    invariant run_start == start
+      or run_start == end
+      or frames[run_start - 1].stack != frames[run_start].stack
+    invariant every i in run_start..min(at + 1, end) { frames[i].stack == frames[run_start].stack }
+    invariant every hold in holds { hold.end <= run_start }
+    invariant every i in start..run_start {
+      is_in_a_long_hold(frames, start, end, i) == any hold in holds { hold.start <= i < hold.end }
+    }
+
+    invariant holds.sum(hold => hold.end - hold.start - 2) + max(at - run_start - 2, 0)
+      == range_list(start, at).count(i => is_late_in_a_hold(frames, start, end, i))
+
     if at + 1 < end and frames[at + 1].stack == frames[at].stack { continue }
     if at + 1 - run_start > shortest_hold { holds.push(LongHold { start: run_start, end: at + 1 }) }
     run_start = at + 1
@@ -48,10 +97,20 @@ pub spec fn are_in_order(holds: [LongHold]) -> Bool {
 pub fn frame_to_repeat(frames: [Frame], start: Size, end: Size) -> Size? {
   proved require start <= end <= frames.size
 
-  claim if result is some(at) { start <= at < end and frames[at].sound is none }
+  claim if result is some(at) {
+    start <= at < end and frames[at].sound is none and is_in_a_long_hold(frames, start, end, at)
+  }
+
+  claim if can_make(frames, start, end, 1) { result is not none }
 
   var chosen: Size? = none, longest = 0
-  for hold in long_holds(frames, start, end) {
+  holds = long_holds(frames, start, end)
+  for index, hold in holds {
+    invariant chosen is not none
+      or (longest == 0 and every earlier in holds[..index] {
+        every at in earlier.start..earlier.end { frames[at].sound is not none }
+      })
+
     if hold.size() < longest { continue }
     last =
       frames[hold.start..hold.end].find_last_where(frame => not frame.is_spoken()) else continue
@@ -69,15 +128,22 @@ pub fn cut(frames: [Frame], start: Size, end: Size, surplus: Size) -> List<Int> 
 
   claim is_gentle_cut(frames, frames[0].stack.size, start, end, result)
   claim frames.size - result.sum() <= surplus
+  claim if can_make(frames, start, end, -surplus) { frames.size - result.sum() == surplus }
+  claim every at, count in result { count == 1 or is_in_a_long_hold(frames, start, end, at) }
 
   holds = long_holds(frames, start, end)
-  shares = shares_of(surplus, holds, spare_counts(frames, holds))
+  spare = spare_counts(frames, holds)
+  shares = shares_of(surplus, holds, spare)
+  spec has_no_speech = every at in start..end { frames[at].sound is none }
+  prove if has_no_speech { spare == holds.map(hold => hold.end - hold.start - 2) }
 
   // Going backward leaves the earlier holds every frame that `spare_counts` promised them.
   var copies = List.filled(frames.size, 1)
   for index, hold in reverse holds {
     invariant is_gentle_cut(frames, frames[0].stack.size, start, end, copies)
     invariant 0 <= index <= holds.size and frames.size - copies.sum() <= shares[index..].sum()
+    invariant if has_no_speech { frames.size - copies.sum() == shares[index..].sum() }
+    invariant every at, count in copies { count == 1 or is_in_a_long_hold(frames, start, end, at) }
     invariant every at, count in copies {
       count == 1 or (index < holds.size and at >= holds[index].start)
     }
@@ -91,16 +157,26 @@ pub fn cut(frames: [Frame], start: Size, end: Size, surplus: Size) -> List<Int> 
 // How many frames each hold can give. It keeps its speech, and a frame of each pause that ends in
 // it without having kept one. Waiting that long lets the holds give the most between them.
 fn spare_counts(frames: [Frame], holds: [LongHold]) -> List<Int> {
-  proved require every hold in holds { hold.end - hold.start >= 3 }
+  proved require every hold in holds { hold.end - hold.start >= 3 and hold.end <= frames.size }
 
   claim result.size == holds.size
   claim every index, count in result { 0 <= count <= holds[index].end - holds[index].start - 2 }
+  claim every index, hold in holds {
+    if every at in hold.start..hold.end { frames[at].sound is none } {
+      result[index] == hold.end - hold.start - 2
+    }
+  }
 
   // The pause that runs on to frame `bare_until` has kept no frame so far.
   var counts = List<Int>(), bare_until = -1
   for hold in holds {
     var kept = 0
     for at in hold.start..hold.end {
+      invariant 0 <= kept <= at - hold.start
+      invariant if every i in hold.start..hold.end { frames[i].sound is none } {
+        kept <= Int(at == hold.end)
+      }
+
       if frames[at].is_spoken() {
         kept += 1
       } else if bare_until == at or not is_silent(frames, at - 1) {
@@ -172,6 +248,10 @@ fn LongHold.give(self, frames: [Frame], amount: Int, edit copies: [Int]) {
   }
 
   claim copies.size == frames.size and (old copies).sum() - copies.sum() <= amount
+  claim if every at in @start..@end { frames[at].sound is none } {
+    (old copies).sum() - copies.sum() == amount
+  }
+
   claim every at, count in copies {
     count == (old copies)[at] or (count == 0 and @start <= at < @end and frames[at].sound is none)
   }
@@ -187,6 +267,10 @@ fn LongHold.give(self, frames: [Frame], amount: Int, edit copies: [Int]) {
     invariant at <= next_kept <= frames.size
       and (next_kept == frames.size or copies[next_kept] == 1)
     invariant every i in at..next_kept { frames[i].sound is none }
+    invariant if every i in @start..@end { frames[i].sound is none } {
+      given == min(amount, @end - at)
+    }
+
     invariant next_kept < @end or given == @end - at
     invariant every i, count in copies {
       count == (old copies)[i] or (count == 0 and at <= i < @end and frames[i].sound is none)

@@ -30,12 +30,14 @@ pub fn retime(sheet: Sheet, request: Request) -> Sheet {
   }
 
   // The layers are retimed together. Each old frame appears whole, some number of times, in its
-  // turn, and its notes go with it, or stay with what's left of its hold.
+  // turn, and its notes go with it, or stay with what's left of its hold. With --holds-first, the
+  // frames of action appear once each, if the long holds can make the change.
   claim if succeeds {
     any copies: [Int] {
       is_valid_plan(sheet.frames, sheet.layers.size, request, copies)
         and passage_length(request, copies) == request.length
         and result.frames == copied(sheet.frames, copies, copies.size)
+        and timing.spares_the_action(sheet.frames, request, copies)
         and notes_follow(sheet, copies, result.notes)
         and notes_stay_in_their_holds(sheet, copies, result.notes)
     }
@@ -80,6 +82,23 @@ pub fn retime(sheet: Sheet, request: Request) -> Sheet {
   // The length that a refusal offers is the least that any such plan has.
   claim if fails Refusal.too_short(shortest) {
     timing.is_shortest(sheet.frames, sheet.layers.size, request, shortest)
+  }
+
+  // Whether it's refused, and why, depends only on the passage and the length. So --holds-first
+  // changes neither.
+  spec size = request.end - request.start
+  claim (fails Refusal.past_the_end) == (request.end > sheet.frames.size)
+  claim if request.end <= sheet.frames.size {
+    is_all_spoken = every at in request.start..request.end { sheet.frames[at].sound is not none }
+    (fails Refusal.all_spoken) == (request.length > size and is_all_spoken)
+  }
+
+  claim if timing.spare_count(
+    sheet.frames, sheet.layers.size, request.start, request.end,
+  ) returns spare {
+    (fails Refusal.too_short(_))
+        == (request.end <= sheet.frames.size and request.length < size - spare)
+      and if fails Refusal.too_short(shortest) { shortest == size - spare }
   }
 
   copies = timing.plan(sheet.frames, sheet.layers.size, request)

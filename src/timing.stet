@@ -60,6 +60,18 @@ pub spec fn is_shortest(frames: [Frame], last_column: Int, request: Request, len
     }
 }
 
+// Whether a plan changes only long holds, if it was asked to and they can make the whole change.
+pub spec fn spares_the_action(frames: [Frame], request: Request, copies: [Int]) -> Bool {
+  change = request.length - (request.end - request.start)
+  if not (request.holds_first and holds.can_make(frames, request.start, request.end, change)) {
+    return true
+  }
+
+  every at, count in copies {
+    count == 1 or holds.is_in_a_long_hold(frames, request.start, request.end, at)
+  }
+}
+
 // Returns the number of copies of each frame.
 pub fn plan(frames: [Frame], layer_count: Size, request: Request) -> List<Int> {
   proved require has_layers(frames, layer_count)
@@ -90,6 +102,8 @@ pub fn plan(frames: [Frame], layer_count: Size, request: Request) -> List<Int> {
       }
     }
   }
+
+  claim if succeeds { spares_the_action(frames, request, result) }
 
   // Each refusal is true. No plan that keeps the rules could have met the request.
   claim (fails Refusal.past_the_end) == (request.end > frames.size)
@@ -156,6 +170,7 @@ fn shorten_holds_first(frames: [Frame], layer_count: Size, request: Request) -> 
 
   claim result.size == frames.size and passage_length(request, result) == request.length
   claim stays_inside(frames, request.start, request.end, result)
+  claim spares_the_action(frames, request, result)
   claim every column in 0..=layer_count { keeps_every_exposure(frames, result, column) }
   claim if is_within_reach(frames, layer_count + 1, request) {
     keeps_every_exposure(frames, result, layer_count + 1)
@@ -204,7 +219,24 @@ fn chain(cut: [Int], second: [Int]) -> List<Int> {
 // How many of the frames in `start..end` can be dropped, while each column up to `last_column`
 // keeps its order.
 pub fn spare_count(frames: [Frame], last_column: Size, start: Size, end: Size) -> Size {
-  spare_frames(frames, last_column, free_frames(frames, start, end)).count(spare => spare)
+  claim every request: Request {
+    if request.start == start and request.end == end {
+      is_shortest(frames, last_column, request, end - start - result)
+    }
+  }
+
+  is_free = free_frames(frames, start, end)
+  is_spare = spare_frames(frames, last_column, is_free)
+  count = is_spare.count(spare => spare)
+  prove every request: Request {
+    if request.start == start and request.end == end {
+      is_shortest(frames, last_column, request, end - start - count)
+    }
+  } by {
+    no_plan_is_shorter(frames, last_column, request, is_free, is_spare, end - start - count)
+  }
+
+  count
 }
 
 // Only the passage's silent frames may be repeated or dropped.
