@@ -140,13 +140,10 @@ pub fn cut(frames: [Frame], start: Size, end: Size, surplus: Size) -> List<Int> 
   // Going backward leaves the earlier holds every frame that `spare_counts` promised them.
   var copies = List.filled(frames.size, 1)
   for index, hold in reverse holds {
+    // No hold's share costs a picture or a pause.
     invariant is_gentle_cut(frames, frames[0].stack.size, start, end, copies)
     invariant 0 <= index <= holds.size and frames.size - copies.sum() <= shares[index..].sum()
     invariant if has_no_speech { frames.size - copies.sum() == shares[index..].sum() }
-    invariant every at, count in copies { count == 1 or is_in_a_long_hold(frames, start, end, at) }
-    invariant every at, count in copies {
-      count == 1 or (index < holds.size and at >= holds[index].start)
-    }
 
     hold.give(frames, shares[index], edit copies)
   }
@@ -172,11 +169,6 @@ fn spare_counts(frames: [Frame], holds: [LongHold]) -> List<Int> {
   for hold in holds {
     var kept = 0
     for at in hold.start..hold.end {
-      invariant 0 <= kept <= at - hold.start
-      invariant if every i in hold.start..hold.end { frames[i].sound is none } {
-        kept <= Int(at == hold.end)
-      }
-
       if frames[at].is_spoken() {
         kept += 1
       } else if bare_until == at or not is_silent(frames, at - 1) {
@@ -204,9 +196,6 @@ fn shares_of(surplus: Size, holds: [LongHold], spare_counts: [Int]) -> List<Int>
   for index, hold in holds {
     invariant turns.size == spare_counts[..index].sum()
       and every turn in turns { turn.index < index }
-    invariant every i in 0..holds.size {
-      turns.count(turn => turn.index == i) == if i < index { spare_counts[i] } else { 0 }
-    }
 
     for given in 0..spare_counts[index] {
       invariant turns.size == spare_counts[..index].sum() + given
@@ -221,7 +210,6 @@ fn shares_of(surplus: Size, holds: [LongHold], spare_counts: [Int]) -> List<Int>
   }
 
   turns.sort_by(turn => (-turn.length, -turn.index))
-  prove every i in 0..holds.size { turns.count(turn => turn.index == i) == spare_counts[i] }
   var shares = List.filled(holds.size, 0)
   for taken, turn in turns.first_items(surplus) {
     invariant shares.size == holds.size and shares.sum() == taken

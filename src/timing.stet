@@ -206,7 +206,6 @@ fn chain(cut: [Int], second: [Int]) -> List<Int> {
   var copies = List<Int>(), kept = 0
   for at, count in cut {
     invariant copies.size == at and kept == cut[..at].sum() and 0 <= kept <= second.size
-    invariant every i in 0..at { cut[i] == 1 or copies[i] == 0 }
     invariant left_by(cut, copies, at) == second[..kept]
 
     copies.push(if count == 0 { 0 } else { second[kept] })

@@ -141,7 +141,6 @@ pub proof fn chains_agree(
       order_needs_every_exposure(left, second, column)
     } else if keeps_every_exposure(left, second, column) {
       order_is_kept(left, second, column)
-      order_needs_every_exposure(frames, copies, column)
     }
   }
 }
@@ -227,8 +226,6 @@ proof fn stand_ins_take_over(
     } by {
       order_is_kept(left, second, column)
     }
-
-    prove is_valid_plan(left, last_column, remainder, second)
   } else if cut[at] == 1 or copies[at] == 0 {
     stand_ins_take_over(frames, layer_count, last_column, request, cut, remainder, copies, at + 1)
   } else {

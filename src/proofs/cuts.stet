@@ -9,14 +9,6 @@ pub spec fn share_an_exposure(frames: [Frame], column: Int, at: Int, other: Int)
     and every i in min(at, other)..max(at, other) { not changes_after(frames, column, i) }
 }
 
-proof fn exposure_start_is_right(frames: [Frame], column: Int, at: Int) {
-  require 0 <= at < frames.size
-  claim changes_after(frames, column, exposure_start(frames, column, at) - 1)
-  claim every i in exposure_start(frames, column, at)..at { not changes_after(frames, column, i) }
-
-  if at > 0 { exposure_start_is_right(frames, column, at - 1) }
-}
-
 // A frame can go if another frame of its exposure stays.
 pub proof fn one_can_go(frames: [Frame], column: Int, was: [Int], now: [Int], at: Int, heir: Int) {
   require was.size == frames.size,
@@ -25,12 +17,6 @@ pub proof fn one_can_go(frames: [Frame], column: Int, was: [Int], now: [Int], at
   require share_an_exposure(frames, column, at, heir), now[heir] > 0
   require every i, count in was { i == at or count <= 0 or now[i] > 0 }
   claim keeps_every_exposure(frames, now, column)
-
-  prove every last in 0..frames.size {
-    if changes_after(frames, column, last) { order.has_kept_a_frame(frames, now, column, last) }
-  } by {
-    exposure_start_is_right(frames, column, last)
-  }
 }
 
 // Each frame's exposure has a frame that's kept.
@@ -42,11 +28,7 @@ proof fn some_frame_stays(frames: [Frame], column: Int, copies: [Int], at: Int) 
     copies[kept] > 0 and share_an_exposure(frames, column, at, kept)
   }
 
-  if changes_after(frames, column, at) {
-    exposure_start_is_right(frames, column, at)
-  } else {
-    some_frame_stays(frames, column, copies, at + 1)
-  }
+  if not changes_after(frames, column, at) { some_frame_stays(frames, column, copies, at + 1) }
 }
 
 pub spec fn has_layers(frames: [Frame], layer_count: Int) -> Bool {
