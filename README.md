@@ -7,12 +7,14 @@ while keeping its speech in step. Build it with `stet release -o out/xsheet`.
     out/xsheet retime examples/greeting.xsheet --from 1 --to 6 --length 9 -o slower.xsheet
     out/xsheet retime examples/greeting.xsheet --length 7
     out/xsheet retime examples/reach.xsheet --from 1 --to 4 --length 6 --keep-sync
+    out/xsheet retime examples/stop.xsheet --length 9 --holds-first
 
 `expand` prints a table that names every drawing and sound on every frame. `retime` makes the frames
 from `--from` to `--to`, both included, last for `--length` frames. Without those two, the passage
 is the whole sheet. It prints the revised sheet, or saves it with `-o`. A sheet of `-` is standard
 input. `--length` can be at most 1000000, but there's no limit on a sheet that's read. With
-`--keep-sync`, nearby holds make up the difference, so no sound moves.
+`--keep-sync`, nearby holds make up the difference, so no sound moves. With `--holds-first`, the
+passage's long holds take the change before its action does.
 
 The exit code is 1 if a request is refused, 2 for a mistake in the sheet or the command line, and 3
 if the output can't be written.
@@ -69,7 +71,7 @@ letters such as `l` and `I` are names.
 ## How it retimes
 
 Only silent frames are repeated or dropped, and always across all layers. Without `--keep-sync`,
-they're all inside the passage.
+they're all inside the passage. Without `--holds-first`, the whole change is made like this:
 
 - **Longer:** the extra frames are spread evenly over the silent ones, so holds keep their
   proportions, to within a frame. The part of a hold that's under speech doesn't grow.
@@ -90,6 +92,42 @@ passage. A hold here is a run of frames on which no layer changes, whatever the 
 the whole hold is gone does the note go to the next kept frame. Notes that end up beside one frame
 are in their old order. A blank line, or a note on a line of its own, stays above the next kept row,
 or at the foot of the sheet if there's none.
+
+## Leaving the action alone
+
+With `--holds-first`, the change comes out of the long holds, or goes into one. Here a run on twos
+is cut from 12 frames to 9. Without the option, `R2` is left with one frame, which stutters:
+
+    out/xsheet retime examples/stop.xsheet --length 9 --holds-first
+
+    the sheet                   without the option          with it
+    frame  Ada    speech        frame  Ada    speech        frame  Ada    speech
+        1  R1     .                 1  R1     .                 1  R1     .
+        2  |      .                 2  |      .                 2  |      .
+        3  R2     .                 3  R2     .                 3  R2     .
+        4  |      .                 4  R3     .                 4  |      .
+        5  R3     .                 5  |      .                 5  R3     .
+        6  |      .                 6  stand  .                 6  |      .
+        7  stand  .                 7  |      .                 7  stand  .
+        8  |      .                 8  |      .                 8  |      .
+        9  |      .                 9  |      .                 9  |      .
+       10  |      .
+       11  |      .
+       12  |      .
+
+A *long hold* is a whole run of three or more frames of the passage on which no layer changes,
+counting only frames in the passage.
+
+- **Longer:** all the extra frames go to the longest long hold, as repeats of its last frame.
+- **Shorter:** frames are dropped one at a time, each the last of whichever long hold is then
+  longest. None is cut below two frames in this way.
+- A tie goes to the later hold.
+- Spoken frames count toward a hold's length, but are never repeated or dropped, and a pause keeps a
+  frame. So a hold uses the last frame that it may, and is passed over if it has none.
+- Whatever the long holds can't do is then done as above, to the passage as it then stands.
+
+The option never changes whether a request is met, or what a refusal says. Notes and brackets follow
+the same rules as without it.
 
 ## Retiming against a recorded voice
 
@@ -133,7 +171,12 @@ layer changes. Outside the passage only rests change, so action on ones and twos
 If that can't give the length, the refusal says what can, as in `between 2 and 6 frames` or `must
 stay at 12 frames`. Notes and brackets follow the same rules in a rest as in the passage.
 
+With `--holds-first` as well, a silent passage, a lead-in or a tail uses its own long holds first.
+The split, the rests that make it up and the lines that report them are the same as without it.
+
 ## What's proved, and what's tested
+
+What follows is proved both with and without `--holds-first`, unless it names that option.
 
 Proved, of the frames that any retiming produces without `--keep-sync`:
 - The passage has exactly the requested length, and the frames before and after it are unchanged.
@@ -162,9 +205,16 @@ Proved, with `--keep-sync`:
 - A passage that's on the sheet has one range of lengths, which includes its own. Every refusal
   gives that range. Each length in it is accepted, and no other is.
 
+Proved, of `--holds-first`:
+- It never changes whether a request is met, the reason for a refusal, or the lengths that one
+  offers.
+- Without `--keep-sync`, lengthening repeats no frame outside a long hold, if one has a silent frame.
+- Without `--keep-sync`, shortening a passage that has no speech drops no frame outside a long hold,
+  if they have enough frames after their first two.
+
 Proved, of the `retime` command, once its options have been parsed:
-- It retimes the sheet that it read, with the passage and the length that were asked for, and
-  never with a length above 1000000.
+- It retimes the sheet that it read, with the passage and the length that were asked for, holds
+  first just if that was asked for, and never with a length above 1000000.
 - It goes on to write only if the request was met, and what it passes on is the revised sheet.
 - It reports rests only after the write has succeeded.
 - It saves only after the system has said that the target isn't the file that's named as the input,
@@ -184,12 +234,19 @@ Only tested:
   tried in every form of cell. Other mistakes are tested by examples.
 - That each note is read, and is written once on its row, in its old order, and that the sheet's
   last hold is never wholly dropped, which would leave its notes with no frame.
-- That holds grow and shrink in proportion, to within a frame, on generated sheets.
+- That without `--holds-first`, holds grow and shrink in proportion, to within a frame, on generated
+  sheets.
 - That when pictures have to be lost, as few are lost as can be, on generated sheets.
 - With `--keep-sync`: which rests give or take, how the lead-in and the tail share a change and are
   retimed, that the pauses between them don't change, that the range is all that the rules allow,
   and the lines that report the rests. On generated sheets, all of these are compared with a slow,
   plain version in `src/sync_model.tests`.
+- With `--holds-first`: which hold gives or takes, and which of its frames, that none is cut below
+  two frames before the action is touched, how the rest of the change is made, and all of that with
+  `--keep-sync`. On generated sheets, these are compared with a slow, plain version in
+  `src/holds_model.tests`, except for a cut where two long holds with speech share a pause, which is
+  tested by examples. That a cut spares the action in a passage with speech, whenever its long holds
+  could make it, is compared with a search of every way to cut them.
 - Which cycles keep their brackets.
 - Parsing the command line, the messages and the exit codes.
 - The writing itself: that the text reaches `-o` or standard output, that a refusal leaves both
