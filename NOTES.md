@@ -52,8 +52,8 @@
   on `--length`. Its wording is fixed, so one frame is `must stay at 1 frames`.
 - The lines about rests that changed have no `xsheet:` in front, since they aren't errors.
 - With `--holds-first`, a long hold that's all speech neither gives nor takes, and a pause still
-  keeps a frame. If a pause lies wholly in two long holds, it's the later one that holds a frame back
-  for it, unless the earlier one needs a silent frame anyway, to stay at two frames.
+  keeps a frame. If a pause lies wholly in two long holds, it's the later one that holds a frame
+  back for it, unless the earlier one needs a silent frame anyway, to stay at two frames.
 
 The owner has decided these, as they're built:
 - A sheet is written in the plain text that README.md describes.

@@ -208,7 +208,8 @@ Proved, with `--keep-sync`:
 Proved, of `--holds-first`:
 - It never changes whether a request is met, the reason for a refusal, or the lengths that one
   offers.
-- Without `--keep-sync`, lengthening repeats no frame outside a long hold, if one has a silent frame.
+- Without `--keep-sync`, lengthening repeats no frame outside a long hold, if one has a silent
+  frame.
 - Without `--keep-sync`, shortening a passage that has no speech drops no frame outside a long hold,
   if they have enough frames after their first two.
 

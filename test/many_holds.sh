@@ -12,7 +12,8 @@ awk 'BEGIN {
 # Prints each length that a drawing lasts, and how many last that long, as in "2:100000 5:3".
 exposures() {
   awk 'NR > 2 && $2 != "|" { count[run]++; run = 0 } NR > 1 { run++ }
-    END { count[run]++; for (run in count) print run ":" count[run] }' "$1" | sort -n | paste -s -d ' ' -
+    END { count[run]++; for (run in count) print run ":" count[run] }' "$1" |
+    sort -n | paste -s -d ' ' -
 }
 
 expect_exposures() {
