@@ -212,6 +212,8 @@ Proved, of `--holds-first`:
   frame.
 - Without `--keep-sync`, shortening a passage that has no speech drops no frame outside a long hold,
   if they have enough frames after their first two.
+- With `--keep-sync`, a silent passage, a lead-in or a tail repeats or drops no frame outside its
+  own long holds, if they can make the whole of its change.
 
 Proved, of the `retime` command, once its options have been parsed:
 - It retimes the sheet that it read, with the passage and the length that were asked for, holds
@@ -246,8 +248,8 @@ Only tested:
   two frames before the action is touched, how the rest of the change is made, and all of that with
   `--keep-sync`. On generated sheets, these are compared with a slow, plain version in
   `src/holds_model.tests`, except for a cut where two long holds with speech share a pause, which is
-  tested by examples. That a cut spares the action in a passage with speech, whenever its long holds
-  could make it, is compared with a search of every way to cut them.
+  tested by examples. That a cut without `--keep-sync` spares the action in a passage with speech,
+  whenever its long holds could make it, is compared with a search of every way to cut them.
 - Which cycles keep their brackets.
 - Parsing the command line, the messages and the exit codes.
 - The writing itself: that the text reaches `-o` or standard output, that a refusal leaves both

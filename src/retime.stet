@@ -154,10 +154,12 @@ pub fn retime_in_sync(sheet: Sheet, request: Request) -> Synced {
   }
 
   // The passage has exactly the requested length. Outside it only rests change, and each keeps its
-  // first two frames. The notes move as they do without the option.
+  // first two frames. The notes move as they do without the option. With --holds-first, the frames
+  // of action appear once each, if the long holds that are retimed with them can make the change.
   claim if succeeds {
     any copies: [Int] {
       sync.changes_only_rests(sheet.frames, request, copies)
+        and sync.spares_the_action(sheet.frames, request, copies)
         and result.sheet.frames == copied(sheet.frames, copies, copies.size)
         and notes_follow(sheet, copies, result.sheet.notes)
         and notes_stay_in_their_holds(sheet, copies, result.sheet.notes)

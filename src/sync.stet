@@ -1,4 +1,5 @@
 // Plans a retiming that moves no sound, by trading frames between the passage and its rests.
+import ./holds { can_make, is_in_a_long_hold }
 import ./proofs/cuts { has_layers }
 import ./proofs/order { keeps_every_exposure }
 import ./proofs/trades { is_resized }
@@ -47,6 +48,34 @@ pub spec fn changes_only_rests(frames: [Frame], request: Request, copies: [Int])
     }
 }
 
+// Whether `start..end` is all of a silent passage, or the lead-in or the tail of a spoken one.
+spec fn is_retimed_alone(frames: [Frame], request: Request, start: Int, end: Int) -> Bool {
+  request.start <= start < end <= request.end <= frames.size
+    and (start == request.start or end == request.end)
+    and (start == request.start or frames[start - 1].sound is not none)
+    and (end == request.end or frames[end].sound is not none)
+    and every at in start..end { frames[at].sound is none }
+}
+
+// Whether only the long holds of `start..end` change, if they can make it longer by `change`.
+spec fn uses_its_holds(frames: [Frame], start: Int, end: Int, change: Int, copies: [Int]) -> Bool {
+  not can_make(frames, start, end, change)
+    or every at in start..end { copies[at] == 1 or is_in_a_long_hold(frames, start, end, at) }
+}
+
+// Whether each part that's retimed alone changes only its long holds, if it was asked to and they
+// can make the whole of that part's change.
+pub spec fn spares_the_action(frames: [Frame], request: Request, copies: [Int]) -> Bool {
+  every start in 0..frames.size {
+    every end in 0..=frames.size {
+      if request.holds_first and is_retimed_alone(frames, request, start, end) {
+        change = copies[..end].sum() - copies[..start].sum() - (end - start)
+        uses_its_holds(frames, start, end, change, copies)
+      }
+    }
+  }
+}
+
 // The range that a refusal gives. Claims use this to say that it never depends on the length asked.
 pub fn lengths(frames: [Frame], layer_count: Size, start: Size, end: Size) -> (Int, Int) {
   require start < end <= frames.size
@@ -60,6 +89,7 @@ pub fn plan(frames: [Frame], layer_count: Size, request: Request) -> Plan {
   proved require has_layers(frames, layer_count)
 
   claim if succeeds { changes_only_rests(frames, request, result.copies) }
+  claim if succeeds { spares_the_action(frames, request, result.copies) }
   claim if succeeds {
     result.copies.sum() == frames.size and every at, frame in frames {
       if frame.sound is not none { result.copies[at] == 1 and result.copies[..at].sum() == at }
@@ -136,6 +166,8 @@ fn Passage.new(frames: [Frame], layer_count: Size, start: Size, end: Size) -> Pa
     :spoken(lead_in, tail) => start == lead_in.start
       and lead_in.end < tail.start
       and tail.end == end
+      and frames[lead_in.end].sound is not none
+      and frames[tail.start - 1].sound is not none
       and lead_in.is_in(frames, layer_count)
       and tail.is_in(frames, layer_count)
   }
@@ -246,6 +278,7 @@ fn Stretch.resize(
 
   claim is_resized(old copies, copies, @start, @end, change)
   claim every at in @start..@end { copies[at] >= 0 }
+  claim if holds_first { uses_its_holds(frames, @start, @end, change, copies) }
   claim every column in 0..=layer_count { keeps_every_exposure(frames, copies, column) }
 
   if change == 0 { return }
