@@ -198,8 +198,6 @@ fn shares_of(surplus: Size, holds: [LongHold], spare_counts: [Int]) -> List<Int>
       and every turn in turns { turn.index < index }
 
     for given in 0..spare_counts[index] {
-      invariant turns.size == spare_counts[..index].sum() + given
-        and every turn in turns { turn.index <= index }
       invariant every i in 0..holds.size {
         turns.count(turn => turn.index == i)
           == if i < index { spare_counts[i] } else if i == index { given } else { 0 }

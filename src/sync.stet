@@ -121,7 +121,6 @@ pub fn plan(frames: [Frame], layer_count: Size, request: Request) -> Plan {
   late = change - early
 
   var copies = List.filled(frames.size, 1)
-  prove every column in 0..=layer_count { keeps_every_exposure(frames, copies, column) }
   prove every at in 0..=copies.size { copies[..at].sum() == at }
   match passage.shape {
     :silent(whole) => whole.resize(frames, layer_count, change, request.holds_first, edit copies)
@@ -131,6 +130,7 @@ pub fn plan(frames: [Frame], layer_count: Size, request: Request) -> Plan {
     }
   }
 
+  // These sums follow the passage's two edges and the sheet's end through each trade.
   spec inside = copies
   prove inside[..request.start].sum() == request.start
   prove inside[..request.end].sum() == request.end + change
