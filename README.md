@@ -176,11 +176,14 @@ The split, the rests that make it up and the lines that report them are the same
 
 ## What's proved, and what's tested
 
-What follows is proved both with and without `--holds-first`, unless it names that option.
+What follows is proved both with and without `--holds-first`, unless it names that option. The
+limit on `--length` comes first: a length above 1000000 is never accepted, even if a refusal offers
+it.
 
 Proved, of the frames that any retiming produces without `--keep-sync`:
 - The passage has exactly the requested length, and the frames before and after it are unchanged.
-- Each layer shows the same drawings in the same order, so each keeps at least one frame.
+- Each layer shows the same drawings in the same order. So every drawing keeps at least one frame,
+  which may be outside the passage if it's held across the edge.
 - The frames with speech are the same ones, with the same drawings. None is repeated or dropped, no
   pause is lost, and none is put inside a sound.
 - The layers are retimed together. The new frames are the old ones, whole and in order, each some
@@ -208,22 +211,24 @@ Proved, with `--keep-sync`:
 Proved, of `--holds-first`:
 - It never changes whether a request is met, the reason for a refusal, or the lengths that one
   offers.
-- Without `--keep-sync`, lengthening repeats no frame outside a long hold, if one has a silent
-  frame.
-- Without `--keep-sync`, shortening a passage that has no speech drops no frame outside a long hold,
-  if they have enough frames after their first two.
-- With `--keep-sync`, a silent passage, a lead-in or a tail repeats or drops no frame outside its
-  own long holds, if they can make the whole of its change.
+- Without `--keep-sync`, if any long hold has a silent frame, lengthening changes only long holds.
+- Without `--keep-sync`, if a passage has no speech, and its long holds can give the whole cut and
+  still have two frames each, only they are cut.
+- With `--keep-sync`, a silent passage, a lead-in or a tail changes only its own long holds, if they
+  can make the whole of its change. A hold in the tail doesn't spare the action in the lead-in, or
+  the other way round.
 
 Proved, of the `retime` command, once its options have been parsed:
-- It retimes the sheet that it read, with the passage and the length that were asked for, holds
-  first just if that was asked for, and never with a length above 1000000.
-- It goes on to write only if the request was met, and what it passes on is the revised sheet.
+- It retimes the sheet that it read, with the passage, the length and the options that were asked
+  for, and never with a length above 1000000.
+- It starts to write only if the request was met, and only with the revised sheet.
 - It reports rests only after the write has succeeded.
-- It saves only after the system has said that the target isn't the file that's named as the input,
-  or the one that it reports behind standard input. It reports one for `< shot`, but not for a pipe.
-- With a sheet of `-`, it makes a save that could replace a file only after the system has said that
-  the target isn't an ordinary file, or if that's one of four names for standard output and error.
+- With a named sheet, it saves only after checking that `-o` isn't that sheet.
+- With a sheet of `-`, it saves only after checking that `-o` isn't the file that comes in by `<`.
+- With a sheet of `-`, it also makes sure that `-o` isn't an ordinary file that already exists,
+  unless `-o` names standard output or standard error. Which names count as those is only tested.
+
+Those three checks leave the gaps that are listed under "What `-o` may replace".
 
 These proofs start from the frames that were read, and stop before the new ones are laid out as
 text. They don't rule out a panic.
@@ -240,10 +245,11 @@ Only tested:
 - That without `--holds-first`, holds grow and shrink in proportion, to within a frame, on generated
   sheets.
 - That when pictures have to be lost, as few are lost as can be, on generated sheets.
-- With `--keep-sync`: which rests give or take, how the lead-in and the tail share a change and are
-  retimed, that the pauses between them don't change, that the range is all that the rules allow,
-  and the lines that report the rests. On generated sheets, all of these are compared with a slow,
-  plain version in `src/sync_model.tests`.
+- With `--keep-sync`: which rests give or take, which of the passage's frames are repeated or
+  dropped, that no picture is lost needlessly, how the lead-in and the tail share a change, that the
+  pauses between them don't change, that the range is all that the rules allow, and the lines that
+  report the rests. On generated sheets, all of these are compared with a slow, plain version in
+  `src/sync_model.tests`.
 - With `--holds-first`: which hold gives or takes, and which of its frames, that none is cut below
   two frames before the action is touched, how the rest of the change is made, and all of that with
   `--keep-sync`. On generated sheets, these are compared with a slow, plain version in
@@ -253,9 +259,9 @@ Only tested:
 - Which cycles keep their brackets.
 - Parsing the command line, the messages and the exit codes.
 - The writing itself: that the text reaches `-o` or standard output, that a refusal leaves both
-  alone, and that a crash leaves the output file either old or wholly new. Also that those four
-  names replace nothing, and that if two sheets of `-` are saved to one new name at once, one is
-  refused.
+  alone, and that a crash leaves the output file either old or wholly new. Also that `/dev/stdout`,
+  `/dev/stderr`, `/dev/fd/1` and `/dev/fd/2` replace nothing, and that if two sheets of `-` are
+  saved to one new name at once, one is refused.
 
 The sheet is held in memory. A million frames of four layers take about a second and 600 MB. A
 sheet that needs more memory than there is ends the program before anything is written, with
