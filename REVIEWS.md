@@ -45,3 +45,54 @@ sheet is written here on one line.
 6. **Other marks that look like a stroke or a dot are names, with no warning.** `ǀ` (U+01C0) and `‖`
    (U+2016) under a drawing are new drawings. In the speech column, `．` (U+FF0E) and `-` are sounds,
    so their frames are never retimed.
+
+## 2027-01-07, a second look
+
+**One small bug, in the brackets that are written.** I found no wrong frame, lost data or panic.
+
+### The bug: equal turns at a cycle's end lose their brackets
+Take three turns of a walk on twos, with no speech, and cut one frame from the first turn with
+`--from 3 --to 4 --length 1`. The layer is written here on one line.
+
+    the sheet      [W1 | W2 |] : : : : : : : :
+    right          W1 | W2 [W1 | W2 |] : : : :
+    the program    [W1 | W2] : : : | W1 | W2 |
+
+README.md says that a cycle "keeps its brackets for the turns at its start and its end that are
+still equal, and is written out in between". The last two turns are equal, and outside the passage,
+so they should keep their brackets. The program writes the last turn out, and brackets the one turn
+that was cut, as if the walk were a three-frame cycle. The frames are right, but the sheet misleads
+whoever reads it or adds colons to it.
+
+`[a b |] : : : : : :` with `--from 2 --to 3 --length 1` does the same. It gives
+`[a b] : : | a b |`, and should give `a b [a b |] : : :`. In 70 of 19,317 random retimings of one
+cycle, two or more untouched turns at one end weren't all left in brackets or colons.
+
+### What I tried
+- 60,000 random requests on sheets of up to five layers with cycles, gaps and notes, in chains of
+  three, each on the last one's output. I read the results with a separate reader, and checked the
+  frames, the notes, the brackets outside the passage, the lengths that refusals offer, and that a
+  revised sheet is written back unchanged. 7,500 cuts were compared with a search for lost pictures.
+- Every Unicode character, in a name, beside a bracket, as a sound and in a note. Each was either
+  refused or written back as it was. Also UTF-16, lone CRs and tabs.
+- A terminal, named pipes, a full disk, a limit on file size, closed streams, hard links, a linked
+  folder, a loop of links, very long names and ones that aren't UTF-8, and eight saves at once.
+- Million-frame sheets with a note on every row, a cycle on every row, one huge cycle and long
+  Yoruba names, and cells of a million combining marks. The slowest took 2.9 s.
+
+### For the owner to decide
+These do what README.md or NOTES.md says, but could hurt an animator.
+
+1. **An empty cell and a name with a space hide each other.** In a sheet with tabs, as a spreadsheet
+   saves it, take the heading `frame⇥Ada⇥Mouth⇥speech` and the row `2⇥b⇥⇥ba wo`. Either slip alone is
+   reported, but together they're read as the drawing `ba` in `Mouth`, and the sound `wo`.
+2. **`expand` prints a sheet that reads back differently.** The held sound `ba |` is printed as
+   `ba ba`, which means that it's said twice. So `xsheet expand shot | xsheet retime - …` splits
+   every long sound, with no warning.
+3. **A `#` inside a sound begins a note.** A sung `C#4` is read as the sound `C`, with the note `#4`.
+   Should a `#` that touches a name be a mistake?
+4. **`--keep-sync` can report a change and make none.** Take `a | | | | | b` with a sound on frame 7,
+   and `--to 2 --length 4 --keep-sync`. The two frames come from the rest of the same hold. It says
+   `frames 3 to 6 now last 2`, and the sheet is as it was.
+5. **A mistyped length can still take gigabytes, on a wide sheet.** `--length 1000000` on a sheet of
+   one frame took 2.1 GB with 20 layers, and 4.5 GB and 11 s with 40.
