@@ -47,6 +47,13 @@ for sheet in shot link hard_link /dev/stdin; do
   diff expected copy
 done
 
+# A pipe that's given by a name hides its file, just as - does.
+piped_by_name() { cat shot | "$PROGRAM" retime /dev/stdin --length 3 "$@"; }
+expect_exit 2 piped_by_name -o shot
+expect_text err 'exists'
+diff original shot
+diff /dev/null out
+
 # A sheet of - replaces no file, wherever it comes from and however the file is named.
 piped() { cat shot | "$PROGRAM" retime - --length 3 "$@"; }
 redirected() { "$PROGRAM" retime - --length 3 "$@" < shot; }
