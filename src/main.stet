@@ -140,14 +140,18 @@ fn run_retime(file: cli.FileOrDash, retiming: Retiming) {
     }
   }
 
-  // A pipe hides its file, so a sheet of - is saved over no ordinary file at all. The one call that
-  // can replace a file gets only a standard stream, or a name that the disk has said isn't one.
+  // A pipe hides its file, so only a sheet that the disk has said is an ordinary file is saved over
+  // one. For any other, the one call that can replace a file gets only a standard stream, or a name
+  // that the disk has said isn't an ordinary file.
   claim never uses files except [load, files.read, io.save_new, io.save_or_print]
   claim before io.save_or_print(destination, _) {
-    if file.path() is none and destination is some(saved) {
+    if destination is some(saved) {
       is_standard_stream(saved)
         or (last io.stat(saved) returned found
           and not (found is some(target) and target.kind == :file))
+        or (file.path() is some(source)
+          and last io.stat(source) returned some(origin)
+          and origin.kind == :file)
     }
   }
 

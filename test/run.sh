@@ -47,21 +47,33 @@ for sheet in shot link hard_link /dev/stdin; do
   diff expected copy
 done
 
-# A pipe that's given by a name hides its file, just as - does.
-piped_by_name() { cat shot | "$PROGRAM" retime /dev/stdin --length 3 "$@"; }
-expect_exit 2 piped_by_name -o shot
-expect_text err 'exists'
-diff original shot
-diff /dev/null out
-
-# A sheet of - replaces no file, wherever it comes from and however the file is named.
+# A sheet that isn't a named, ordinary file replaces no file, wherever it comes from and however the
+# file is named. /dev/fd/3 is what <(cat shot) gives.
 piped() { cat shot | "$PROGRAM" retime - --length 3 "$@"; }
 redirected() { "$PROGRAM" retime - --length 3 "$@" < shot; }
 chained() { "$PROGRAM" retime shot --length 5 | "$PROGRAM" retime - --length 3 "$@"; }
+piped_by_name() { cat shot | "$PROGRAM" retime /dev/stdin --length 3 "$@"; }
+substituted() { cat shot | "$PROGRAM" retime /dev/fd/3 --length 3 "$@" 3<&0 < /dev/null; }
+
+# Runs a command while the sheet is written to the named pipe, which is gone before the sheet ends.
+through_pipe() {
+  mkfifo pipe
+  timeout 60 sh -c 'exec > pipe; cat shot; rm pipe' &
+  pipe_code=0
+  "$@" || pipe_code=$?
+  wait
+  return "$pipe_code"
+}
+
+ln -s pipe link_to_pipe
+named_pipe() { through_pipe "$PROGRAM" retime pipe --length 3 "$@"; }
+linked_pipe() { through_pipe "$PROGRAM" retime link_to_pipe --length 3 "$@"; }
+
+sources='piped redirected chained piped_by_name substituted named_pipe linked_pipe'
 ln -s link second_link
 cp shot copy
 : > empty
-for source in piped redirected chained; do
+for source in $sources; do
   for target in shot ./shot "$PWD/shot" link second_link hard_link copy empty; do
     expect_exit 2 "$source" -o "$target"
     expect_text err 'exists'
@@ -74,26 +86,27 @@ done
 
 # It's still written to a new file, even through a link, and to a device or a stream.
 ln -s new link_to_new
-for target in new link_to_new; do
-  expect_exit 0 piped -o "$target"
-  diff expected new
-  rm new
+for source in $sources; do
+  for target in new link_to_new; do
+    expect_exit 0 "$source" -o "$target"
+    diff expected new
+    rm new
+  done
+
+  expect_exit 0 "$source" -o /dev/null
+  "$source" -o /dev/stdout | diff expected -
+  for stream in /dev/stdout /dev/fd/1 /dev/stderr /dev/fd/2; do
+    expect_exit 0 "$source" -o "$stream"
+    cat out err | diff expected -
+
+    # A stream that the shell has sent to a file adds to it.
+    echo first > log
+    "$source" -o "$stream" >> log 2>&1
+    { echo first; cat expected; } | diff - log
+  done
 done
 
-expect_exit 0 piped -o /dev/null
-piped -o /dev/stdout | diff expected -
-for stream in /dev/stdout /dev/fd/1 /dev/stderr /dev/fd/2; do
-  expect_exit 0 piped -o "$stream"
-  cat out err | diff expected -
-done
-
-# A stream that the shell has sent to a file adds to it, unless that file is the sheet.
-for stream in /dev/stdout /dev/fd/1 /dev/stderr /dev/fd/2; do
-  echo first > log
-  piped -o "$stream" >> log 2>&1
-  { echo first; cat expected; } | diff - log
-done
-
+# That file mustn't be the sheet.
 onto_itself() { redirected -o /dev/stdout >> shot; }
 expect_exit 2 onto_itself
 expect_text err 'being read'
