@@ -21,8 +21,8 @@
 7. The revised sheet reads back as exactly the retimed frames, with all of my notes.
 8. A note that I wrote beside a frame is still beside that same hold, if any frame of the hold is
    left.
-9. When the sheet is `-`, `-o` never replaces a file that I already had. A sheet that's named is
-   never replaced either.
+9. When the sheet is `-`, or isn't an ordinary file, `-o` never replaces a file that I already had.
+   A sheet that's named is never replaced either.
 10. With `--keep-sync`, every sound is on the same frame numbers, with the same drawings, and the
     sheet has as many frames as before.
 11. With `--holds-first`, action on ones and twos keeps its timing whenever the long holds that are
@@ -36,9 +36,12 @@
 - A drawing that's held across the edge of the passage may keep its frame outside it.
 - A passage can't be cut to no frames.
 - The columns of a revised sheet are lined up afresh.
-- With a sheet of `-`, `/dev/stdout`, `/dev/stderr`, `/dev/fd/1` and `/dev/fd/2` count as devices,
-  even if the shell has sent them to a file, unless that's the file that comes in by `<`. Any other
-  name that leads to an ordinary file is refused, even an empty one, as with `-o /dev/fd/3 3> new`.
+- Under rule 9, `/dev/stdout`, `/dev/stderr`, `/dev/fd/1` and `/dev/fd/2` count as devices, even if
+  the shell has sent them to a file, unless that's the file that comes in by `<` as the sheet. Any
+  other name that leads to an ordinary file is refused, even an empty one, as with
+  `-o /dev/fd/3 3> new`.
+- A sheet of `/dev/stdin` that comes in by `< shot` is an ordinary file, so `-o` may replace any
+  file but `shot`. A sheet of `-` never counts as one.
 - A mistake in the sheet is reported first, then an `-o` that can't be replaced, and then a refusal.
 - A stroke below a dot keeps a layer empty. In the speech column it's a mistake.
 - A bracket needs no colons after it. Brackets don't nest.

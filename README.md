@@ -21,14 +21,13 @@ if the output can't be written.
 
 ## What `-o` may replace
 
-With a named sheet, `-o` may replace any file but that sheet. With a sheet of `-`, it replaces no
-ordinary file that already exists, directly or through a link, since a pipe hides where the sheet
-came from. Either slip exits with 2 and leaves the file as it was. A new file or a device is still
-written.
+If the sheet's name leads to an ordinary file, once links are followed, `-o` may replace any file
+but that sheet. With any other sheet, such as `-`, `<(cat shot)` or a pipe that's named as
+`/dev/stdin`, it replaces no ordinary file that already exists, directly or through a link, since a
+pipe hides where the sheet came from. Either slip exits with 2 and leaves the file as it was. A new
+file or a device is still written.
 
 These are still unprotected:
-- A pipe that's given by a name and not as `-`. That's a named sheet, so `shot` is replaced by
-  `cat shot | xsheet retime /dev/stdin … -o shot` and by `xsheet retime <(cat shot) … -o shot`.
 - An earlier version of a named sheet. `xsheet retime draft … -o shot` replaces `shot`, even if
   `draft` was made from it.
 - A file that the shell's `>`, `>>` or `1<>` writes to, with no `-o` or with `-o /dev/stdout`. The
@@ -225,8 +224,9 @@ Proved, of the `retime` command, once its options have been parsed:
 - It reports rests only after the write has succeeded.
 - With a named sheet, it saves only after checking that `-o` isn't that sheet.
 - With a sheet of `-`, it saves only after checking that `-o` isn't the file that comes in by `<`.
-- With a sheet of `-`, it also makes sure that `-o` isn't an ordinary file that already exists,
-  unless `-o` names standard output or standard error. Which names count as those is only tested.
+- With a sheet of `-`, or any other that it hasn't found to be an ordinary file, it also makes sure
+  that `-o` isn't an ordinary file that already exists, unless `-o` names standard output or
+  standard error. Which names count as those is only tested.
 
 Those three checks leave the gaps that are listed under "What `-o` may replace".
 

@@ -77,23 +77,32 @@ fn write_failure(error: io.Error) -> Failure {
 }
 
 fn already_exists(target: Path) -> Failure {
-  message = "{target.display()} already exists, and --out replaces no file when the sheet is -"
+  message = "{target.display()} already exists, "
+    + "and --out replaces no file when the sheet is - or isn't an ordinary file"
   Failure { outcome: :bad_input, message }
 }
 
-// Dropped frames can't be recovered, so the original is never replaced. A pipe hides which file
-// that is, so a sheet of - replaces none.
-fn check_target(target: Path, file: cli.FileOrDash, input: Stdin.stat_file) {
-  is_source = if file.path() is some(source) {
-    io.is_same_file(source, target)
-  } else {
-    found = io.stat(target) else return
-    if found.kind == :file and not is_standard_stream(target) { fail already_exists(target) }
-    input is :ok(source) and found.is_same_file(source)
-  }
+fn out_is_the_sheet() -> Failure {
+  Failure { outcome: :bad_input, message: "--out is the sheet that's being read" }
+}
 
-  if is_source {
-    fail Failure { outcome: :bad_input, message: "--out is the sheet that's being read" }
+// Whether the sheet is named, and its name leads to an ordinary file. If the disk can't say, the
+// safe answer is no, and it's left to `load` to report why.
+fn is_ordinary_file(file: cli.FileOrDash) -> Bool {
+  source = file.path() else return false
+  found = io.stat(source) catch _ { return false }
+  found is some(origin) and origin.kind == :file
+}
+
+// Dropped frames can't be recovered, so the original is never replaced. A pipe hides which file
+// that is, so only a sheet that's an ordinary file `may_replace` any.
+fn check_target(target: Path, file: cli.FileOrDash, input: Stdin.stat_file, may_replace: Bool) {
+  if file.path() is some(source) and io.is_same_file(source, target) { fail out_is_the_sheet() }
+  if may_replace { return }
+  found = io.stat(target) else return
+  if found.kind == :file and not is_standard_stream(target) { fail already_exists(target) }
+  if file.path() is none and input is :ok(source) and found.is_same_file(source) {
+    fail out_is_the_sheet()
   }
 }
 
@@ -150,8 +159,7 @@ fn run_retime(file: cli.FileOrDash, retiming: Retiming) {
         or (last io.stat(saved) returned found
           and not (found is some(target) and target.kind == :file))
         or (file.path() is some(source)
-          and last io.stat(source) returned some(origin)
-          and origin.kind == :file)
+          and io.stat(source) returned some(io.Stat { kind: :file, .. }))
     }
   }
 
@@ -168,14 +176,16 @@ fn run_retime(file: cli.FileOrDash, retiming: Retiming) {
   claim before retime(_, asked) { asked.length <= 1_000_000 }
   claim before retime_in_sync(_, asked) { asked.length <= 1_000_000 }
 
+  // These come first, since a pipe's name may be gone, or lead elsewhere, once it has been read.
   input = Stdin.stat_file()
+  may_replace = is_ordinary_file(file)
   sheet = load(file)
   out = retiming.out?.path()
   var must_be_new = false
   if out is some(target) {
     {
-      must_be_new = file.path() is none and not io.exists(target)
-      check_target(target, file, input)
+      must_be_new = not may_replace and not io.exists(target)
+      check_target(target, file, input, may_replace)
     } catch io.Error(e) {
       fail write_failure(e)
     }

@@ -21,6 +21,14 @@ fn with_tool(scene: fn()) {
   scenarios.run(main, autostart: false, files: [("shot", greeting)], scene)
 }
 
+fn not_replaced(name: Str) -> CommandResult {
+  failure(
+    2,
+    "{name} already exists, "
+      + "and --out replaces no file when the sheet is - or isn't an ordinary file",
+  )
+}
+
 fn failure(exit_code: Int, message: Str) -> CommandResult {
   CommandResult { exit_code, stderr: "xsheet: {message}\n" }
 }
@@ -189,11 +197,20 @@ test "a sheet that's piped in doesn't replace the file that it came from" with s
   original = "frame Ada speech\n1 stand .\n2 | .\n3 wave .\n"
   with_tool(() => {
     scenarios.write_file("shot", original)
-    expect run_command("retime - --length 2 -o shot", input: original)
-      == failure(2, "shot already exists, and --out replaces no file when the sheet is -")
+    expect run_command("retime - --length 2 -o shot", input: original) == not_replaced("shot")
     expect read_file("shot") == original
     expect run_command("expand shot").stdout
       == "frame  Ada    speech\n    1  stand  .\n    2  stand  .\n    3  wave   .\n"
+  })
+}
+
+test "a sheet that's read from a device replaces no file either" with scenarios {
+  with_tool(() => {
+    scenarios.write_file("/dev/scanner", greeting)
+    expect run_command("retime /dev/scanner --length 4 -o shot") == not_replaced("shot")
+    expect read_file("shot") == greeting
+    expect run_command("retime /dev/scanner --length 4 -o new") == CommandResult {}
+    expect read_file("new") == shortened
   })
 }
 
@@ -320,8 +337,7 @@ test "no rest is reported if the sheet wasn't written" with scenarios {
       == failure(3, "can't write lost/new: no such file or folder")
     expect run_command("retime reach {options} -o reach")
       == failure(2, "--out is the sheet that's being read")
-    expect run_command("retime - {options} -o reach", input: reach)
-      == failure(2, "reach already exists, and --out replaces no file when the sheet is -")
+    expect run_command("retime - {options} -o reach", input: reach) == not_replaced("reach")
     expect run_command("retime reach --length 1000001 --keep-sync")
       == failure(2, "--length: can't be more than 1000000 (see --help)")
     expect read_file("reach") == reach
