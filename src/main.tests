@@ -565,6 +565,25 @@ test "the later of two longest holds grows, counting only frames in the passage"
   })
 }
 
+test "extra frames go in the silence before a word, and not inside it" with scenarios {
+  check_holds_first(
+    "--length 23",
+    ["walk1 | walk2 | stand | | | | | | | | | | turn |", ". ".repeat(10) + "ba | . wo | . ."],
+    [
+      "walk1 | walk2 | stand | | | | | | | | | | | | | | | | turn |",
+      ". ".repeat(16) + "ba | . wo | . .",
+    ],
+  )
+}
+
+test "a cut comes from the long silences, and not from a pause inside a word" with scenarios {
+  check_holds_first(
+    "--length 10",
+    ["talk | | | | | | | | rest | | |", "ba | . . wo | . . . . . . ."],
+    ["talk | | | | | | | rest |", "ba | . . wo | . . . ."],
+  )
+}
+
 test "the action gives what the hold can't" with scenarios {
   check_holds_first(
     "--length 7",
