@@ -18,6 +18,9 @@ pub spec fn is_late_in_a_hold(frames: [Frame], start: Int, end: Int, at: Int) ->
     and at < end <= frames.size
     and frames[at].stack == frames[at - 1].stack
     and frames[at].stack == frames[at - 2].stack
+    and frames[at].sound is none
+    and frames[at - 1].sound is none
+    and frames[at - 2].sound is none
 }
 
 pub spec fn is_in_a_long_hold(frames: [Frame], start: Int, end: Int, at: Int) -> Bool {
@@ -26,18 +29,15 @@ pub spec fn is_in_a_long_hold(frames: [Frame], start: Int, end: Int, at: Int) ->
     or is_late_in_a_hold(frames, start, end, at + 2)
 }
 
-// Whether the long holds of `start..end` can surely make it longer by `change`, or shorter if
-// that's negative. It leaves out cuts in a passage with speech, which are only tested.
+// Whether the long holds of `start..end` can make it longer by `change`, or shorter if that's
+// negative.
 pub spec fn can_make(frames: [Frame], start: Int, end: Int, change: Int) -> Bool {
   if not (0 <= start <= end <= frames.size) { return false }
   if change >= 0 {
-    return any at in start..end {
-      frames[at].sound is none and is_in_a_long_hold(frames, start, end, at)
-    }
+    return any at in start..end { is_in_a_long_hold(frames, start, end, at) }
   }
 
-  (every at in start..end { frames[at].sound is none })
-    and -change <= range_list(start, end).count(at => is_late_in_a_hold(frames, start, end, at))
+  -change <= range_list(start, end).count(at => is_late_in_a_hold(frames, start, end, at))
 }
 
 pub fn long_holds(frames: [Frame], start: Size, end: Size) -> List<LongHold> {

@@ -110,17 +110,6 @@ fn outcome(frames: [Frame], request: Request) -> (List<Int>?, Refusal?) {
   (copies, none)
 }
 
-// Whether a pause lies wholly in two long holds. The model doesn't know which keeps a frame of it.
-fn has_a_shared_pause(frames: [Frame], start: Int, end: Int) -> Bool {
-  List.filled_by(end - start, offset => start + offset)[1..].any(at => {
-    pair = [at - 1, at]
-    frames[at - 1].stack != frames[at].stack and pair.all(each => {
-      run = run_around(frames, start, end, each)
-      frames[each].sound is none and run.size >= 3 and run.any(i => frames[i].sound is not none)
-    })
-  })
-}
-
 fn picture_count(frames: [Frame]) -> Int {
   var pictures = frames.map(frame => frame.stack)
   pictures.dedup()
@@ -130,12 +119,9 @@ fn picture_count(frames: [Frame]) -> Int {
 fn check_every_request(frames: [Frame]) {
   for start in 0..frames.size {
     for end in start + 1..=frames.size {
-      is_modeled = not has_a_shared_pause(frames, start, end)
       for length in 1..=end - start + 2 {
         (planned, refusal) = outcome(frames, Request { start, end, length, holds_first: true })
-        if is_modeled or length >= end - start {
-          expect planned == holds_model.retimed(frames, start, end, length)
-        }
+        expect planned == holds_model.retimed(frames, start, end, length)
 
         // These don't go by the model, so they'd notice a slip that it shares.
         (usual, usual_refusal) = outcome(frames, Request { start, end, length })
@@ -185,5 +171,27 @@ test "action on ones and twos keeps its timing if any cut of the long holds woul
     request = Request { start, end, length: end - start - surplus, holds_first: true }
     copies = timing.plan(frames, 2, request)
     for run in runs { expect run.sum(at => copies[at]) >= min(run.size, 2) }
+  }
+}
+
+// How long each pause lasts, from the top of the sheet down.
+fn pause_lengths(frames: [Frame]) -> List<Int> {
+  frames.split_where(frame => frame.sound is not none).map(pause => pause.size)
+}
+
+test "a pause of one or two frames keeps its length if the long holds can make the change" (
+  seed: u64,
+) {
+  frames = talkative_frames(seed)
+  (start, end) = each((0, 11), (1, 10))
+  runs = List.filled_by(end - start, offset => run_around(frames, start, end, start + offset))
+  most = most_by_search(frames, runs, start, end)
+  if most == 0 { return }
+  for length in end - start - most..=end - start + 3 {
+    copies = timing.plan(frames, 2, Request { start, end, length, holds_first: true })
+    lengths = pause_lengths(timing.apply(frames, copies))
+    for index, was in pause_lengths(frames) {
+      if was <= 2 { expect lengths[index] == was }
+    }
   }
 }

@@ -1,17 +1,17 @@
 // A slow, plain version of --holds-first, written from its description. It moves one frame at a
 // time, and finds the holds afresh for each. It shares no code with holds, and calls `timing` only
 // for what a passage would do without the option.
-import ./model
 import ./sheet { Frame }
 import ./timing { Request }
 
-// The frames of `start..end` that are in the same run as frame `at`, with no layer changing.
+// The silent frames of `start..end` that are in the same run as frame `at`, with no layer changing.
+// A spoken frame is in no run.
 pub fn run_around(frames: [Frame], start: Int, end: Int, at: Int) -> List<Int> {
-  List
-    .filled_by(end - start, offset => start + offset)
-    .filter(
-      other => frames[min(at, other)..=max(at, other)].all(frame => frame.stack == frames[at].stack)
-    )
+  List.filled_by(end - start, offset => start + offset).filter(other => {
+    frames[min(at, other)..=max(at, other)].all(frame => {
+      frame.sound is none and frame.stack == frames[at].stack
+    })
+  })
 }
 
 // The frames of the long holds, in the order that they're asked: the longest hold first, or on a
@@ -20,7 +20,7 @@ fn candidates(frames: [Frame], start: Int, end: Int, copies: [Int]) -> List<Int>
   var found = List<(Int, Int)>()
   for at in start..end {
     length = run_around(frames, start, end, at).sum(other => copies[other])
-    if length >= 3 and copies[at] == 1 and frames[at].sound is none { found.push((length, at)) }
+    if length >= 3 and copies[at] == 1 { found.push((length, at)) }
   }
 
   found.sorted().reversed().map(each => each.1)
@@ -35,12 +35,7 @@ pub fn retimed(frames: [Frame], start: Int, end: Int, length: Int) -> List<Int>?
   }
 
   while size > length {
-    dropped = candidates(frames, start, end, copies).first_where(at => {
-      var fewer = copy copies
-      fewer[at] = 0
-      model.keeps_the_rules(frames, timing.apply(frames, fewer), start, end)
-    }) else break
-
+    dropped = candidates(frames, start, end, copies).first() else break
     copies[dropped] = 0
     size -= 1
   }
