@@ -1,11 +1,7 @@
 # Notes
 
 ## Open questions about the spec
-1. What should `--holds-first` do with a long hold that has speech in it? The ticket repeats or
-   drops a hold's last frame, but that frame may be spoken, and rule 3 forbids it. For now, rule 3
-   wins on just those frames: spoken frames count toward a hold's length, and it grows or shrinks at
-   its last *silent* frame, even if that's a pause between two sounds. The other choice would be to
-   count only runs of silent frames as long holds.
+None.
 
 ## Rules that must always hold
 1. A retimed passage has exactly the number of frames that I asked for, or I'm refused and nothing
@@ -28,6 +24,8 @@
 11. With `--holds-first`, action on ones and twos keeps its timing whenever the long holds that are
     retimed with it can make the whole change.
 12. `--holds-first` never changes whether my request is met, or what a refusal says.
+13. With `--holds-first`, a pause of one or two frames keeps its length whenever the long holds can
+    make the whole change.
 
 ## Other rules
 - A drawing that's named again on the next frame is a hold, and is written back as a stroke. A sound
@@ -54,9 +52,8 @@
 - The range in a `--keep-sync` refusal is what the sheet allows, even where that's above the limit
   on `--length`. Its wording is fixed, so one frame is `must stay at 1 frames`.
 - The lines about rests that changed have no `xsheet:` in front, since they aren't errors.
-- With `--holds-first`, a long hold that's all speech neither gives nor takes, and a pause still
-  keeps a frame. If a pause lies wholly in two long holds, it's the later one that holds a frame
-  back for it, unless the earlier one needs a silent frame anyway, to stay at two frames.
+- With `--holds-first`, a pause of one or two frames is retimed as usual once the long holds have
+  given all that they can, or if there are none.
 
 The owner has decided these, as they're built:
 - A sheet is written in the plain text that README.md describes.

@@ -114,15 +114,14 @@ is cut from 12 frames to 9. Without the option, `R2` is left with one frame, whi
        11  |      .
        12  |      .
 
-A *long hold* is a whole run of three or more frames of the passage on which no layer changes,
-counting only frames in the passage.
+A *long hold* is a whole run of three or more silent frames of the passage on which no layer
+changes, counting only frames in the passage. Spoken frames end a run, and don't count toward it. So
+a pause of one or two frames keeps its length whenever the long holds can make the whole change.
 
 - **Longer:** all the extra frames go to the longest long hold, as repeats of its last frame.
 - **Shorter:** frames are dropped one at a time, each the last of whichever long hold is then
   longest. None is cut below two frames in this way.
 - A tie goes to the later hold.
-- Spoken frames count toward a hold's length, but are never repeated or dropped, and a pause keeps a
-  frame. So a hold uses the last frame that it may, and is passed over if it has none.
 - Whatever the long holds can't do is then done as above, to the passage as it then stands.
 
 The option never changes whether a request is met, or what a refusal says. Notes and brackets follow
@@ -210,9 +209,9 @@ Proved, with `--keep-sync`:
 Proved, of `--holds-first`:
 - It never changes whether a request is met, the reason for a refusal, or the lengths that one
   offers.
-- Without `--keep-sync`, if any long hold has a silent frame, lengthening changes only long holds.
-- Without `--keep-sync`, if a passage has no speech, and its long holds can give the whole cut and
-  still have two frames each, only they are cut.
+- Without `--keep-sync`, if the passage has a long hold, lengthening changes only long holds. If its
+  long holds can give the whole cut and still have two frames each, only they are cut. Either way,
+  action on ones and twos and each pause of one or two frames keep their lengths.
 - With `--keep-sync`, a silent passage, a lead-in or a tail changes only its own long holds, if they
   can make the whole of its change. A hold in the tail doesn't spare the action in the lead-in, or
   the other way round.
@@ -253,9 +252,7 @@ Only tested:
 - With `--holds-first`: which hold gives or takes, and which of its frames, that none is cut below
   two frames before the action is touched, how the rest of the change is made, and all of that with
   `--keep-sync`. On generated sheets, these are compared with a slow, plain version in
-  `src/holds_model.tests`, except for a cut where two long holds with speech share a pause, which is
-  tested by examples. That a cut without `--keep-sync` spares the action in a passage with speech,
-  whenever its long holds could make it, is compared with a search of every way to cut them.
+  `src/holds_model.tests`.
 - Which cycles keep their brackets.
 - Parsing the command line, the messages and the exit codes.
 - The writing itself: that the text reaches `-o` or standard output, that a refusal leaves both

@@ -27,12 +27,14 @@ test "with no long hold, extra frames are spread as they are without the option"
   expect planned(["a | b |", ". . . ."], 1, 4, 8) == "2 2 2 2"
 }
 
-test "spoken frames count toward a hold's length, but only a silent one is repeated" {
-  expect planned(["a | | | b | |", "ba | | . . . ."], 1, 7, 9) == "1 1 1 3 1 1 1"
-  expect planned(["a | | | b | |", ". . ba | . . ."], 1, 7, 9) == "1 3 1 1 1 1 1"
+test "a spoken frame ends a long hold, and doesn't count toward its length" {
+  expect planned(["a | | | b | |", "ba | | . . . ."], 1, 7, 9) == "1 1 1 1 1 1 3"
+  expect planned(["a | | | b | |", ". . ba | . . ."], 1, 7, 9) == "1 1 1 1 1 1 3"
+  expect planned(["a | | | | | | |", ". . . . ba . . ."], 1, 8, 10) == "1 1 1 3 1 1 1 1"
+  expect planned(["a | | | |", ". . ba . ."], 1, 5, 9) == "2 2 1 2 2"
 }
 
-test "a long hold that's all speech takes no frames" {
+test "a hold that's all speech takes no frames" {
   expect planned(["a | | | b | |", "ba | | | . . ."], 1, 7, 9) == "1 1 1 1 1 1 3"
   expect planned(["a | | | b |", "ba | | | . ."], 1, 6, 8) == "1 1 1 1 2 2"
   expect planned(["a | |", "ba | |"], 1, 3, 4) fails Refusal.all_spoken
@@ -52,22 +54,18 @@ test "each frame comes from the end of the hold that's then longest, or on a tie
   expect after_cut(columns, each(5, 6)) == "1 1 0 1 1 0 0 0 1 1 0 1 1"
 }
 
-test "spoken frames count toward a hold's length and its two frames, and are never dropped" {
-  expect after_cut(["a | | | b | |", "ba | . . . . ."], 1) == "1 1 1 0 1 1 1"
-  expect after_cut(["a | | | b | |", "ba | . . . . ."], 9) == "1 1 0 0 1 1 0"
-  expect after_cut(["a | | | | b | |", ". . . ba . . . ."], 2) == "1 1 0 1 0 1 1 1"
+test "a long hold keeps two silent frames, however long the speech beside it shows the same" {
+  expect after_cut(["a | | | b | |", "ba | . . . . ."], each(1, 9)) == "1 1 1 1 1 1 0"
+  expect after_cut(["a | | | | b | |", ". . . ba . . . ."], 2) == "1 1 0 1 1 1 1 0"
   expect after_cut(["a | | | b | |", "ba | | | . . ."], 9) == "1 1 1 1 1 1 0"
 }
 
-test "a pause keeps a frame, and the next longest hold gives in its place" {
-  expect after_cut(["a | | | | b | |", "ba . . . wo . . ."], 3) == "1 1 0 0 1 1 1 0"
-  expect after_cut(["a | | | b", "ba | . . wo"], 2) == "1 1 1 0 1"
-}
-
-test "a pause that lies in two holds keeps a frame in the later, unless the earlier needs one" {
-  expect after_cut(["a | | b | |", "ba | . . wo |"], 2) == "1 1 0 1 1 1"
-  expect after_cut(["a | | b | |", "ba . . . wo |"], 2) == "1 1 0 0 1 1"
-  expect after_cut(["x a | | | b | |", ". . . ba . . wo |"], 3) == "1 0 0 1 1 0 1 1"
+test "a pause gives frames only if it has a long hold" {
+  expect after_cut(["a | | | | b | |", "ba . . . wo . . ."], 3) == "1 1 1 0 1 1 1 0"
+  expect after_cut(["a | | | b", "ba | . . wo"], 2) == "1 1 1 1 1"
+  expect after_cut(["a | | b | |", "ba | . . wo |"], 2) == "1 1 1 1 1 1"
+  expect after_cut(["a | | b | |", "ba . . . wo |"], 2) == "1 1 1 1 1 1"
+  expect after_cut(["x a | | | b | |", ". . . ba . . wo |"], 3) == "1 1 1 1 1 1 1 1"
 }
 
 test "action keeps its timing if the long holds can make the whole cut" {

@@ -1,10 +1,7 @@
 // Finds the rests on either side of a passage, and decides which of them give or take frames.
-import ./holds { LongHold, are_in_order, long_holds, shortest_hold }
+import ./holds { LongHold, SpareFrame, long_holds, spare_frames }
 import ./proofs/trades { is_resized, later_frames_move }
 import ./sheet { Frame }
-
-// A rest's frame that isn't one of its first two. It's the last when the rest has `rest_length`.
-data SpareFrame { at: Size, rest_length: Size }
 
 // The silent frames in `start..end`, which are directly before or after a passage.
 pub type Side {
@@ -64,31 +61,7 @@ fn side(frames: [Frame], start: Size, end: Size, edge: Size) -> Side {
   claim result.start == start and result.end == end and result.is_in(frames)
 
   rests = long_holds(frames, start, end)
-
-  // Cutting the end off whichever rest is then longest, and on a tie nearest, gives this order.
-  var spare = spare_frames(rests)
-  spare.sort_by(frame => (-frame.rest_length, (frame.at - edge).abs()))
-  Side { start, end, rests, spare }
-}
-
-fn spare_frames(rests: [LongHold]) -> List<SpareFrame> {
-  proved require are_in_order(rests)
-
-  claim result.all_distinct(frame => frame.at)
-  claim every frame in result {
-    any rest in rests { rest.start + 2 <= frame.at < rest.end }
-  }
-
-  var spare = List<SpareFrame>()
-  for rest in rests {
-    for at in rest.start + shortest_hold..rest.end {
-      invariant spare.all_distinct(frame => frame.at) and every frame in spare { frame.at < at }
-
-      spare.push(SpareFrame { at, rest_length: at + 1 - rest.start })
-    }
-  }
-
-  spare
+  Side { start, end, rests, spare: spare_frames(rests, edge) }
 }
 
 // How many frames it can give.

@@ -10,7 +10,7 @@ pub spec fn share_an_exposure(frames: [Frame], column: Int, at: Int, other: Int)
 }
 
 // A frame can go if another frame of its exposure stays.
-pub proof fn one_can_go(frames: [Frame], column: Int, was: [Int], now: [Int], at: Int, heir: Int) {
+proof fn one_can_go(frames: [Frame], column: Int, was: [Int], now: [Int], at: Int, heir: Int) {
   require was.size == frames.size,
     now.size == frames.size,
     keeps_every_exposure(frames, was, column)
