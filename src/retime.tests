@@ -190,6 +190,14 @@ test "a cycle is written out where its turns have become unequal, and resumes af
   expect revised_cells("[a b] : :", 3, 3, 2) == "a b a | b"
 }
 
+test "a turn that's changed is written out, and the equal turns around it keep their brackets" {
+  walk = "[W1 | W2 |]" + " :".repeat(8)
+  expect revised_cells(walk, 3, 4, 1) == "W1 | W2 [W1 | W2 |] : : : :"
+  expect revised_cells(walk, 3, 3, 2) == "W1 | W2 | | [W1 | W2 |] : : : :"
+  expect revised_cells(walk + " :".repeat(10), 9, 10, 3)
+    == "[W1 | W2 |] : : : : W1 | | W2 | [W1 | W2 |] : : : : : :"
+}
+
 test "asking for the same length changes nothing" (sample: Sample) {
   sheet = sample.sheet()
   expect retime(sheet, Request { start: 0, end: sheet.frames.size, length: sheet.frames.size })
