@@ -31,7 +31,8 @@ pub fn retime(sheet: Sheet, request: Request) -> Sheet {
 
   // The layers are retimed together. Each old frame appears whole, some number of times, in its
   // turn, and its notes go with it, or stay with what's left of its hold. With --holds-first, the
-  // frames of action appear once each, if the long holds can make the change.
+  // frames of action appear once each, if the long holds can make the change. Each bracket is one
+  // of the animator's turns.
   claim if succeeds {
     any copies: [Int] {
       is_valid_plan(sheet.frames, sheet.layers.size, request, copies)
@@ -40,6 +41,7 @@ pub fn retime(sheet: Sheet, request: Request) -> Sheet {
         and timing.spares_the_action(sheet.frames, request, copies)
         and notes_follow(sheet, copies, result.notes)
         and notes_stay_in_their_holds(sheet, copies, result.notes)
+        and brackets_enclose_turns(sheet, copies, result.layers)
     }
   }
 
@@ -156,6 +158,7 @@ pub fn retime_in_sync(sheet: Sheet, request: Request) -> Synced {
   // The passage has exactly the requested length. Outside it only rests change, and each keeps its
   // first two frames. The notes move as they do without the option. With --holds-first, the frames
   // of action appear once each, if the long holds that are retimed with them can make the change.
+  // Each bracket is one of the animator's turns.
   claim if succeeds {
     any copies: [Int] {
       sync.changes_only_rests(sheet.frames, request, copies)
@@ -163,6 +166,7 @@ pub fn retime_in_sync(sheet: Sheet, request: Request) -> Synced {
         and result.sheet.frames == copied(sheet.frames, copies, copies.size)
         and notes_follow(sheet, copies, result.sheet.notes)
         and notes_stay_in_their_holds(sheet, copies, result.sheet.notes)
+        and brackets_enclose_turns(sheet, copies, result.sheet.layers)
     }
   }
 
@@ -201,6 +205,7 @@ fn revise(sheet: Sheet, copies: [Int]) -> Sheet {
   claim result.frames == copied(sheet.frames, copies, copies.size)
   claim notes_follow(sheet, copies, result.notes)
   claim notes_stay_in_their_holds(sheet, copies, result.notes)
+  claim brackets_enclose_turns(sheet, copies, result.layers)
   claim result.layers.map(layer => layer.name) == sheet.layers.map(layer => layer.name)
 
   frames = timing.apply(sheet.frames, copies)
@@ -213,6 +218,23 @@ fn revise(sheet: Sheet, copies: [Int]) -> Sheet {
 
   homes = note_homes(sheet.frames, positions)
   Sheet { layers, frames, notes: sheet.notes.map(note => moved_note(note, positions, homes)) }
+}
+
+// Whether each bracket encloses exactly what became of one whole turn of a cycle in its layer.
+spec fn brackets_enclose_turns(sheet: Sheet, copies: [Int], layers: [Layer]) -> Bool {
+  layers.size == sheet.layers.size and every index, layer in layers {
+    every bracket in layer.cycles {
+      any cycle in sheet.layers[index].cycles { encloses_a_turn(bracket, cycle, copies) }
+    }
+  }
+}
+
+spec fn encloses_a_turn(bracket: Cycle, cycle: Cycle, copies: [Int]) -> Bool {
+  cycle.end <= copies.size and any first in cycle.start..=cycle.end - cycle.period {
+    (first - cycle.start) % cycle.period == 0
+      and bracket.start == copies[..first].sum()
+      and bracket.start + bracket.period == copies[..first + cycle.period].sum()
+  }
 }
 
 // Whether the notes are the same ones, each on its new row.

@@ -2,6 +2,7 @@ import ./model
 import ./reader
 import ./samples { Ends, Sample, sheet_of }
 import ./sync_model
+import ./turns_model
 import ./writer
 
 fn revised_text(text: Str, request: Request) -> Text {
@@ -196,6 +197,46 @@ test "a turn that's changed is written out, and the equal turns around it keep t
   expect revised_cells(walk, 3, 3, 2) == "W1 | W2 | | [W1 | W2 |] : : : :"
   expect revised_cells(walk + " :".repeat(10), 9, 10, 3)
     == "[W1 | W2 |] : : : : W1 | | W2 | [W1 | W2 |] : : : : : :"
+}
+
+// Checks the brackets and the colons that are written, once each frame has that many copies.
+fn check_marks(sheet: Sheet, copies: [Int], revised: Sheet) {
+  rows = writer.shorthand(revised)
+    .lines()
+    .map(line => line.cut('#').0.words().list())
+    .filter(words => not words.is_empty())
+  for layer in 0..sheet.layers.size {
+    written =
+      rows[1..].map(words => words[layer + 1].bytes.filter(c => c is '[' | ']' | ':').utf8_lossy())
+    expect written == turns_model.marks(sheet, layer, copies)
+  }
+}
+
+test "brackets and colons go where README.md says, with each mix of options" (
+  sample: Sample,
+  ends: Ends,
+) {
+  sheet = sample.sheet()
+  (start, end) = ends.within(sheet.frames.size)
+  holds_first = each(false, true)
+  for length in 1..=2 * (end - start) {
+    request = Request { start, end, length, holds_first }
+    copies = timing.plan(sheet.frames, sheet.layers.size, request) catch _ { continue }
+    check_marks(sheet, copies, retime(sheet, request))
+    synced = sync.plan(sheet.frames, sheet.layers.size, request) catch _ { continue }
+    check_marks(sheet, synced.copies, retime_in_sync(sheet, request).sheet)
+  }
+}
+
+// A drawn Sample seldom has turns that are wholly gone, or equal only after they've changed.
+test "so do those of a short cycle, whichever of its frames are dropped or doubled" {
+  cells = each("[a] : : : : :", "[a b] : : : : :", "[a |] : : : : :", "[a b a] : : : :")
+  size = cells.words().count()
+  sheet = sheet_of([cells + " x", ". ".repeat(size + 1)])
+  for choice in 0..Int(3).pow(size) {
+    copies = List.filled_by(size, at => choice / Int(3).pow(at) % 3) + [1]
+    check_marks(sheet, copies, revise(sheet, copies))
+  }
 }
 
 test "asking for the same length changes nothing" (sample: Sample) {
