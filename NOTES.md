@@ -26,6 +26,7 @@ None.
 12. `--holds-first` never changes whether my request is met, or what a refusal says.
 13. With `--holds-first`, a pause of one or two frames keeps its length whenever the long holds can
     make the whole change.
+14. A bracket always encloses exactly one of my turns, as retimed.
 
 ## Other rules
 - A drawing that's named again on the next frame is a hold, and is written back as a stroke. A sound
@@ -42,6 +43,8 @@ None.
   file but `shot`. A sheet of `-` never counts as one.
 - A mistake in the sheet is reported first, then an `-o` that can't be replaced, and then a refusal.
 - A stroke below a dot keeps a layer empty. In the speech column it's a mistake.
+- An unfinished turn that has grown longer than the turn before it doesn't match that turn's
+  beginning, so it's written out. One that has grown just as long can be colons.
 - A bracket needs no colons after it. Brackets don't nest.
 - `frame` and `speech` may be in either case. Other names are compared exactly.
 - A control character other than a tab is a mistake, even in a note.

@@ -82,8 +82,18 @@ they're all inside the passage. Without `--holds-first`, the whole change is mad
   neighboring frame. If the passage can't be made that short, the refusal says how short it can be.
 
 Without `--keep-sync`, later frames move, along with their speech, so the recording has to be cut at
-its pauses to match. A cycle keeps its brackets for the turns at its start and its end that are
-still equal, and is written out in between.
+its pauses to match.
+
+A cycle's *whole turns* are its bracketed frames, and each later run of that many. Frames left over
+are an *unfinished turn*. After retiming, a turn is whatever became of its frames, and one with none
+left is ignored. Turns are equal if they match frame for frame in that layer.
+
+- If all the whole turns are equal, or there's only one, the first has the bracket and the others
+  are colons.
+- Otherwise that's done for the run of equal whole turns at the start, and for the one at the end,
+  each only if it has two or more. The other whole turns are written out.
+- An unfinished turn is colons if the turn before it is bracketed or colons, and it matches that
+  turn's beginning. Otherwise it's written out.
 
 A note beside a frame stays with that frame's first copy. If the frame is dropped, the note goes to
 the next kept frame of its hold, or else to the last one, even if that's spoken or outside the
@@ -189,6 +199,7 @@ Proved, of the frames that any retiming produces without `--keep-sync`:
 - No picture is lost if the request could be met without losing one.
 - The layers keep their names. Each note keeps its text, and goes to the row that's described above.
 - A note that was beside a hold is still beside it, if any frame of the hold is left.
+- Each bracket encloses exactly one whole turn of a cycle in its layer, as retimed.
 
 Proved, of refusals without `--keep-sync`:
 - A passage that's on the sheet is refused only if no way of repeating or dropping its silent frames
@@ -203,6 +214,7 @@ Proved, with `--keep-sync`:
   order. The new frames are the old ones, whole and in order, each some number of times.
 - Outside the passage, only the frames of a rest are repeated or dropped, and never its first two.
 - The layers keep their names, and the notes move by the same rules as without the option.
+- Each bracket encloses exactly one whole turn of a cycle in its layer, as retimed.
 - A passage that's on the sheet has one range of lengths, which includes its own. Every refusal
   gives that range. Each length in it is accepted, and no other is.
 
@@ -253,7 +265,8 @@ Only tested:
   two frames before the action is touched, how the rest of the change is made, and all of that with
   `--keep-sync`. On generated sheets, these are compared with a slow, plain version in
   `src/holds_model.tests`.
-- Which cycles keep their brackets.
+- Which turns are bracketed, which are colons and which are written out. On generated sheets, that's
+  compared with a slow, plain version in `src/turns_model.tests`.
 - Parsing the command line, the messages and the exit codes.
 - The writing itself: that the text reaches `-o` or standard output, that a refusal leaves both
   alone, and that a crash leaves the output file either old or wholly new. Also that `/dev/stdout`,

@@ -212,6 +212,12 @@ fn revise(sheet: Sheet, copies: [Int]) -> Sheet {
   positions = new_positions(copies)
   var layers = List<Layer>()
   for index, layer in sheet.layers {
+    invariant layers.size == index and every i, made in layers {
+      every bracket in made.cycles {
+        any cycle in sheet.layers[i].cycles { is_a_turn(bracket, cycle, positions) }
+      }
+    }
+
     cycles = layer.cycles.flat_map(cycle => surviving_cycles(cycle, positions, frames, index))
     layers.push(Layer { name: layer.name, cycles })
   }
@@ -222,18 +228,20 @@ fn revise(sheet: Sheet, copies: [Int]) -> Sheet {
 
 // Whether each bracket encloses exactly what became of one whole turn of a cycle in its layer.
 spec fn brackets_enclose_turns(sheet: Sheet, copies: [Int], layers: [Layer]) -> Bool {
+  positions = range_list(0, copies.size + 1).map(at => copies[..at].sum())
   layers.size == sheet.layers.size and every index, layer in layers {
     every bracket in layer.cycles {
-      any cycle in sheet.layers[index].cycles { encloses_a_turn(bracket, cycle, copies) }
+      any cycle in sheet.layers[index].cycles { is_a_turn(bracket, cycle, positions) }
     }
   }
 }
 
-spec fn encloses_a_turn(bracket: Cycle, cycle: Cycle, copies: [Int]) -> Bool {
-  cycle.end <= copies.size and any first in cycle.start..=cycle.end - cycle.period {
+// `positions` has where each old frame begins in the revised sheet.
+spec fn is_a_turn(bracket: Cycle, cycle: Cycle, positions: [Int]) -> Bool {
+  cycle.end < positions.size and any first in cycle.start..=cycle.end - cycle.period {
     (first - cycle.start) % cycle.period == 0
-      and bracket.start == copies[..first].sum()
-      and bracket.start + bracket.period == copies[..first + cycle.period].sum()
+      and bracket.start == positions[first]
+      and bracket.start + bracket.period == positions[first + cycle.period]
   }
 }
 
@@ -344,39 +352,47 @@ fn moved_note(note: Note, positions: [Int], homes: [Int]) -> Note {
 }
 
 // Returns the brackets that can still be written for a cycle, given the retimed frames. Retiming
-// may leave its turns unequal, so this looks for a run of equal turns at each end of it. The frames
-// between those are written out.
+// may leave its turns unequal, and then only a run of equal turns at either end keeps a bracket.
 fn surviving_cycles(cycle: Cycle, positions: [Int], frames: [Frame], layer: Int) -> List<Cycle> {
-  start = positions[cycle.start]
+  require cycle.end < positions.size
+
+  claim every bracket in result { is_a_turn(bracket, cycle, positions) }
+
+  // Each run of equal whole turns is a cycle of its own.
+  var runs = List<Cycle>()
+  for turn in 0..(cycle.end - cycle.start) / cycle.period {
+    invariant every run in runs { is_a_turn(run, cycle, positions) }
+
+    first = cycle.start + turn * cycle.period
+    (start, end) = (positions[first], positions[first + cycle.period])
+    if start == end { continue }
+    if edit runs.last() is some(run)
+        and end - start == run.period
+        and goes_on(run, end, frames, layer) {
+      run.end = end
+    } else {
+      runs.push(Cycle { start, period: end - start, end })
+    }
+  }
+
+  if runs.size > 1 {
+    runs = [runs[0], runs[runs.size - 1]].filter(run => run.end - run.start > run.period)
+  }
+
+  // An unfinished turn joins the run that's just above it, if it matches a turn's beginning.
+  start = positions[cycle.end - (cycle.end - cycle.start) % cycle.period]
   end = positions[cycle.end]
-  var survivors = List<Cycle>(), taken_until = start
-
-  // Each of its drawings keeps a frame, but one that's held on from above may keep it there.
-  first_period = positions[cycle.start + cycle.period] - start
-  if first_period > 0 {
-    var until = start + first_period
-    while until < end and show_the_same(frames[until], frames[until - first_period], layer) {
-      until += 1
-    }
-
-    if until == end or until - start >= 2 * first_period {
-      survivors.push(Cycle { start, period: first_period, end: until })
-      taken_until = until
-    }
+  if edit runs.last() is some(run)
+      and run.end == start
+      and end - start <= run.period
+      and goes_on(run, end, frames, layer) {
+    run.end = end
   }
 
-  last_period = end - positions[cycle.end - cycle.period]
-  if last_period > 0 {
-    var since = end - last_period
-    while since > taken_until
-        and show_the_same(frames[since - 1], frames[since - 1 + last_period], layer) {
-      since -= 1
-    }
+  runs
+}
 
-    if end - since >= 2 * last_period {
-      survivors.push(Cycle { start: since, period: last_period, end })
-    }
-  }
-
-  survivors
+// Whether more colons below the cycle would give the layer's frames as far as `end`.
+fn goes_on(cycle: Cycle, end: Int, frames: [Frame], layer: Int) -> Bool {
+  every at in cycle.end..end { show_the_same(frames[at], frames[at - cycle.period], layer) }
 }

@@ -187,8 +187,21 @@ test "a cycle that's retimed evenly keeps its bracket" {
 }
 
 test "a cycle is written out where its turns have become unequal, and resumes afterward" {
-  expect revised_cells("[a b] : : : : : : : :", 5, 5, 3) == "[a b] : : : | [a b] : : : :"
+  expect revised_cells("[a b] : : : : : : : :", 5, 5, 3) == "[a b] : : a | | b [a b] : :"
   expect revised_cells("[a b] : :", 3, 3, 2) == "a b a | b"
+}
+
+test "an unfinished turn is colons only below colons or a bracket whose beginning it matches" {
+  expect revised_cells("[a b c] : :", 1, 1, 2) == "[a | b c] a b"
+  expect revised_cells("[a b c] : :", 3, 3, 2) == "[a b c |] : :"
+  expect revised_cells("[a b] : : :", 2, 2, 2) == "a b | a b a"
+  expect revised_cells("[a |] :", 3, 3, 2) == "[a |] : :"
+  expect revised_cells("[a |] :", 3, 3, 3) == "[a |] | | |"
+}
+
+test "a turn that has no frames left is ignored" {
+  expect revised_cells("x [a] : : :", 3, 5, 1) == "x [a] :"
+  expect revised_cells("a [a] : : b", 2, 5, 1) == "a b"
 }
 
 test "a turn that's changed is written out, and the equal turns around it keep their brackets" {
@@ -268,7 +281,7 @@ test "a rest inside a cycle can give frames, and what still repeats keeps a brac
   sheet = sheet_of([cells, ". ".repeat(13)])
   text = writer.shorthand(retime_in_sync(sheet, Request { start: 0, end: 1, length: 2 }).sheet)
   expect text.lines()[1..].map(line => Text(line.words().list()[1])).join(" ")
-    == "x | [a | b a] : : : : : : :"
+    == "x | a | b [a | | b] : : : :"
 }
 
 test "a sheet that's kept in sync reads back, with each note on its row" (

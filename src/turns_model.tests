@@ -10,7 +10,9 @@ data Turn { start: Int, drawings: List<Drawing>, is_whole: Bool, writing: Writin
 // The turns that have any frames left.
 fn turns_of(sheet: Sheet, layer: Int, cycle: Cycle, copies: [Int]) -> List<Turn> {
   var turns = List<Turn>()
-  for old_frames in List.filled_by(cycle.end - cycle.start, at => cycle.start + at).chunks(cycle.period) {
+  for old_frames in List
+      .filled_by(cycle.end - cycle.start, at => cycle.start + at)
+      .chunks(cycle.period) {
     drawings = old_frames.flat_map(at => List.filled(copies[at], sheet.frames[at].stack[layer]))
     is_whole = old_frames.size == cycle.period
     turns.push(Turn { start: copies[..old_frames[0]].sum(), drawings, is_whole })
@@ -25,7 +27,9 @@ fn run_length(turns: [Turn]) -> Int {
 }
 
 fn bracket(edit turns: [Turn]) {
-  for at in 0..turns.size { turns[at].writing = if at == 0 { :bracketed } else { :colons } }
+  for at in 0..turns.size {
+    turns[at].writing = if at == 0 { :bracketed } else { :colons }
+  }
 }
 
 fn decide(edit turns: [Turn]) {
