@@ -72,6 +72,19 @@ test "a pasted stroke is reported, and isn't taken for a drawing" with scenarios
   })
 }
 
+test "a sound with a space isn't read as a drawing, beside a spreadsheet's empty cell"
+    with scenarios {
+  command = each("expand saved", "retime saved --length 3")
+  with_tool(() => {
+    scenarios.write_file("saved", "frame\tAda\tMouth\tspeech\n1\tstand\tM\t.\n2\tturn\t\tba wo\n")
+    expect run_command(command) == failure(
+      2,
+      "saved:3: don't mix tabs and spaces between a row's cells: "
+        + "a name has no spaces, and an empty cell needs a '.'",
+    )
+  })
+}
+
 test "a reader that goes away ends the tool with 141" with scenarios {
   with_tool(() => {
     process = start_command("expand shot")
