@@ -211,3 +211,32 @@ test "the heading and the notes may have what looks like a stroke, and letters a
     expect sheet.frames == [Frame { stack: ["l"], sound: "I" }]
   }
 }
+
+test "whatever is typed in a spreadsheet's row stays in its own column, or is refused" {
+  typed: List<Text> = ["", " ", "x", " x ", "x y", "x\u{a0}y", "x y z"]
+  cells = List.filled_by(3, _ => typed[each(0..typed.size)])
+  text = "frame\tA\tB\tspeech\n1\t{cells.join("\t")}"
+  if mistake_in(text) is some((line_number, _)) {
+    expect line_number == 2 and cells.any(cell => cell.trim() != "x")
+  } else {
+    expect parse(text).frames
+      == [Frame { stack: [cells[0].trim(), cells[1].trim()], sound: cells[2].trim() }]
+  }
+}
+
+const gaps: List<Text> = [" ", "\u{a0}", "\t", "\t\t", " \t\u{3000}"]
+
+test "a row may not mix tabs and spaces between its words, if the heading has only tabs" {
+  (before, after) = each(("", ""), ("\t", "\t"), (" ", " # a\tb c"), ("\t", "\t# a b"))
+  for choice in 0..gaps.size.pow(4) {
+    [a, b, c, d] = List.filled_by(4, at => gaps[choice / gaps.size.pow(at) % gaps.size])[..]
+      else panic("there are four gaps")
+    text = "{before}frame{a}A{b}speech{after}\n# a\tb c\n{before}1{c}x{d}ba{after}"
+    if a.has('\t') and b.has('\t') and c.has('\t') != d.has('\t') {
+      (line_number, problem) = mistake_in(text) else panic("{text} was read")
+      expect line_number == 3 and problem.message().contains("don't mix")
+    } else {
+      expect parse(text).frames == [Frame { stack: ["x"], sound: "ba" }]
+    }
+  }
+}
