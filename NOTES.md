@@ -47,6 +47,8 @@ None.
   beginning, so it's written out. One that has grown just as long can be colons.
 - A bracket needs no colons after it. Brackets don't nest.
 - `frame` and `speech` may be in either case. Other names are compared exactly.
+- A row that mixes tabs and spaces is reported as that, even if its number or its count of cells is
+  wrong too. A no-break space, or any other kind, is a gap with no tab.
 - A control character other than a tab is a mistake, even in a note.
 - A cell that looks like a dot, a colon or nothing, but has an invisible character such as a
   zero-width space, is a mistake. In any other name, such a character is part of the name.

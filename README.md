@@ -54,6 +54,10 @@ These are still unprotected:
 A sheet is UTF-8 text. Its heading is `frame`, the layers from back to front, and `speech`. Each row
 has its number, counted from 1, and a cell for every column, with spaces or tabs between them.
 
+If every gap between the heading's words has a tab, as when a spreadsheet saves it, a row in which
+some gaps have a tab and others don't is a mistake. Only the gaps between the frame number and the
+last cell count. Several tabs are one gap, so an empty cell still needs its `.`.
+
 | Cell | Meaning |
 |-|-|
 | `W1`, `bá` | A drawing or a sound. A name has no spaces, `#`, `\|`, `[` or `]`. |
@@ -250,7 +254,8 @@ Only tested:
 - Reading a sheet's text into frames, and writing frames back as text. On generated sheets, both are
   compared with a separate, plain reading of this page, in `src/model.tests`. So is the line of a
   misplaced stroke, bracket or colon. Invisible characters, and those that look like a stroke, are
-  tried in every form of cell. Other mistakes are tested by examples.
+  tried in every form of cell, and tabs and spaces in every gap of a short row. Other mistakes are
+  tested by examples.
 - That each note is read, and is written once on its row, in its old order, and that the sheet's
   last hold is never wholly dropped, which would leave its notes with no frame.
 - That without `--holds-first`, holds grow and shrink in proportion, to within a frame, on generated

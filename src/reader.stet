@@ -8,6 +8,7 @@ pub type Problem =
   | bad_heading
   | repeated_layer(Text)
   | no_frames
+  | mixed_gaps
   | wrong_number(expected: Int)
   | wrong_cell_count(expected: Int, found: Int)
   | bad_name(Text)
@@ -28,6 +29,8 @@ pub fn Problem.message(self) -> Text {
     :bad_heading => "expected a heading: 'frame', then a name for each layer, then 'speech'"
     :repeated_layer(name) => "two columns are named '{name}'"
     :no_frames => "the sheet has no frames"
+    :mixed_gaps => "don't mix tabs and spaces between a row's cells: "
+      + "a name has no spaces, and an empty cell needs a '.'"
     :wrong_number(expected) => "expected the row to begin with frame number {expected}"
     :wrong_cell_count(expected, found) => "expected {expected} cells after the frame number, "
       + "but found {found} (write '.' in an empty cell)"
@@ -55,11 +58,14 @@ data Column { layer: Layer, open: Bracket? = none }
 pub fn parse(contents: [u8]) -> Sheet {
   lines = decode(contents).lines()
   var columns = List<Column>(), frames = List<Frame>(), notes = List<Note>()
+  var is_tabbed = false  // whether every gap in the heading has a tab
   for index, line in lines {
     line_number = index + 1
     {
-      words = words_of(line)
-      note = line[line.find_or_end('#')..].trim_end()
+      refuse_control_characters(line)
+      written = line.cut('#').0
+      words = unicode.words(written)
+      note = line[written.size..].trim_end()
       if words.is_empty() or not note.is_empty() {
         row = if columns.is_empty() { 0 } else { frames.size + 1 }
         notes.push(Note { row, is_beside: not words.is_empty(), text: note })
@@ -68,7 +74,10 @@ pub fn parse(contents: [u8]) -> Sheet {
       if words.is_empty() { continue }
       if columns.is_empty() {
         columns = parse_heading(words).map(name => Column { layer: Layer { name } })
+        is_tabbed = tabbed_gaps(written) == words.size - 1
       } else {
+        // In a spreadsheet's row, a name with a space could otherwise make up for an empty cell.
+        if is_tabbed and 0 < tabbed_gaps(written) < words.size - 1 { fail Problem.mixed_gaps }
         frames.push(parse_row(words, line_number, edit columns, frames))
       }
     } catch problem {
@@ -98,13 +107,20 @@ fn decode(contents: [u8]) -> Str {
   fail Mistake { line_number: index + 1, problem: :not_utf8 }
 }
 
-// Returns the words before any note.
-fn words_of(line: Str) -> List<Str> {
+fn refuse_control_characters(line: Str) {
   for c in line.chars {
     if c != '\t' and c.is_unsafe_to_print() { fail Problem.control_character }
   }
+}
 
-  unicode.words(line.cut('#').0)
+// How many of the gaps between its words have a tab, given that it has a word.
+fn tabbed_gaps(text: Str) -> Int {
+  var fields = 0
+  for field in text.split('\t') {
+    if not unicode.trim(field).is_empty() { fields += 1 }
+  }
+
+  fields - 1
 }
 
 // The speech column is required even in a silent shot. Otherwise one that was headed "dialogue"

@@ -33,7 +33,7 @@ test "a held sound differs from one that's said twice" {
 }
 
 test "notes, blank lines, tabs, pasted spaces and Windows files are read" {
-  expect shown("\u{feff}# Shot 1\r\n\r\nFrame\tA\tSPEECH\r\n001\u{a0}Ọ̀ṣun\t. # wave\r\n2 | a:\r\n")
+  expect shown("\u{feff}# Shot 1\r\n\r\nFrame\tA\tSPEECH\r\n001\tỌ̀ṣun\t. # wave\r\n2\u{a0}| a:\r\n")
     == "Ọ̀ṣun Ọ̀ṣun"
 }
 
@@ -222,6 +222,11 @@ test "whatever is typed in a spreadsheet's row stays in its own column, or is re
     expect parse(text).frames
       == [Frame { stack: [cells[0].trim(), cells[1].trim()], sound: cells[2].trim() }]
   }
+}
+
+test "a row that mixes tabs and spaces is told so, even if it has the wrong number of cells" {
+  expect mistake_in("frame\tA\tspeech\n1\ta\tba wo") == (2, :mixed_gaps)
+  expect mistake_in("frame\tA\tspeech\n1\t\tba") == (2, :wrong_cell_count(2, 1))
 }
 
 const gaps: List<Text> = [" ", "\u{a0}", "\t", "\t\t", " \t\u{3000}"]
