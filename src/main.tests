@@ -85,6 +85,18 @@ test "a sound with a space isn't read as a drawing, beside a spreadsheet's empty
   })
 }
 
+test "a sung C#4 is reported, and isn't taken for a C with a note" with scenarios {
+  command = each("expand song", "retime song --length 6")
+  with_tool(() => {
+    scenarios.write_file("song", text_of(["stand | sing |", ". . C#4 |"]))
+    expect run_command(command) == failure(
+      2,
+      "song:4: a '#' touches the sound 'C': a name can't contain '#', "
+        + "and a note needs a space before it",
+    )
+  })
+}
+
 test "a reader that goes away ends the tool with 141" with scenarios {
   with_tool(() => {
     process = start_command("expand shot")
