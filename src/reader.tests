@@ -245,3 +245,25 @@ test "a row may not mix tabs and spaces between its words, if the heading has on
     }
   }
 }
+
+test "a '#' that touches a sound's name is refused, and any other in its cell begins a note" {
+  sound = each("C", "a.", ".a", "a:", "Ọ̀", "a\u{200d}", ".", "|")
+  gap = each("", " ", "\t", "\u{a0}")
+  note = each("#", "#4", "# loud", "#4 # loud")
+  unmarked = "frame A speech# heading\n1 a ba\n2 b {sound}"
+  text = unmarked + gap + note
+  if gap.is_empty() and sound is not "." | "|" {
+    (line_number, problem) = mistake_in(text) else panic("{text} was read")
+    expect line_number == 3 and problem.message().contains("a note needs a space before it")
+  } else {
+    expect parse(text).frames == parse(unmarked).frames
+    expect parse(text).notes.last() == Note { row: 2, is_beside: true, text: note }
+  }
+}
+
+test "a name with a '#' in it is refused in any column, and is never cut short" {
+  var cells: List<Text> = ["a1", "[b1]", "ba"]
+  edit cell = cells[each(0..3)]
+  cell.insert(each(0..=cell.size), "#")
+  expect mistake_in("frame A B speech\n1 {cells.join(" ")}")?.0 == 2
+}

@@ -39,7 +39,10 @@ pub fn Sample.text(self) -> Text {
     is_silent = sound == "."
     margin = @margins.get(at) else Margin.both
     row = "{at + 1} {back.get(at) else "|"} {front.get(at) else "|"} {sound}"
-    text.add("{margin.above}{row}{margin.beside}\n".replace("N", "{at}"))
+
+    // Only a mark may touch a note.
+    gap = if margin == :only_beside and sound is not "." | "|" { " " } else { "" }
+    text.add("{margin.above}{row}{gap}{margin.beside}\n".replace("N", "{at}"))
   }
 
   text + "# foot\n"
