@@ -65,7 +65,9 @@ last cell count. Several tabs are one gap, so an empty cell still needs its `.`.
 | `.` | An empty layer, or silence. |
 | `[W1` … `W2]` | The first and last frames of a cycle, in a layer. |
 | `:` | The next frame of the cycle above it, which goes round for as long as the colons last. |
-| `# …` | A note, to the end of the line. |
+| `# …` | A note, to the end of the line. After a sound's name, it needs a space before it. |
+
+A `#` that touches a sound's name, as in `C#4`, is a mistake. After `.` or `|` it begins a note.
 
 A cell that has a character that only looks like a stroke is a mistake. Those are `│` (U+2502), `┃`
 (U+2503), `｜` (U+FF5C), `¦` (U+00A6) and `∣` (U+2223). Notes and the heading may have them, and
@@ -254,8 +256,8 @@ Only tested:
 - Reading a sheet's text into frames, and writing frames back as text. On generated sheets, both are
   compared with a separate, plain reading of this page, in `src/model.tests`. So is the line of a
   misplaced stroke, bracket or colon. Invisible characters, and those that look like a stroke, are
-  tried in every form of cell, and tabs and spaces in every gap of a short row. Other mistakes are
-  tested by examples.
+  tried in every form of cell, tabs and spaces in every gap of a short row, and a `#` at every place
+  in one. Other mistakes are tested by examples.
 - That each note is read, and is written once on its row, in its old order, and that the sheet's
   last hold is never wholly dropped, which would leave its notes with no frame.
 - That without `--holds-first`, holds grow and shrink in proportion, to within a frame, on generated

@@ -97,6 +97,23 @@ test "a sung C#4 is reported, and isn't taken for a C with a note" with scenario
   })
 }
 
+test "a sheet with tabs may have a row of spaces, and notes that touch its marks" with scenarios {
+  input = "frame\tAdaeze\tspeech\n1\tsit\t\t.# settles\n2\t|\t\t.\n3 | .\n"
+    + "4\ttalk \t\tba # C#4\n5\t|\t\t|# fades\n"
+  stdout = """
+    frame  Adaeze  speech
+        1  sit     .
+        2  sit     .
+        3  sit     .
+        4  talk    ba
+        5  talk    ba
+
+    """
+  with_tool(() => {
+    expect run_command("expand -", input: input) == CommandResult { stdout }
+  })
+}
+
 test "a reader that goes away ends the tool with 141" with scenarios {
   with_tool(() => {
     process = start_command("expand shot")

@@ -16,6 +16,7 @@ pub type Problem =
   | false_stroke(Char)
   | no_drawing_to_hold(layer: Text)
   | no_sound_to_hold
+  | note_touches_sound(Text)
   | lone_bracket
   | nested_bracket(layer: Text)
   | unopened_bracket(layer: Text)
@@ -39,6 +40,8 @@ pub fn Problem.message(self) -> Text {
     :false_stroke(c) => "'{c}' only looks like a stroke: type '|' instead"
     :no_drawing_to_hold(layer) => "the '|' in layer {layer} has no drawing above it to hold"
     :no_sound_to_hold => "the '|' in the speech column has no sound above it to hold"
+    :note_touches_sound(sound) => "a '#' touches the sound '{sound}': a name can't contain '#', "
+      + "and a note needs a space before it"
     :lone_bracket => "a bracket has to touch a drawing or a stroke, as in '[A1' or '|]'"
     :nested_bracket(layer) => "the '[' in layer {layer} is inside another bracket"
     :unopened_bracket(layer) => "the ']' in layer {layer} has no '[' above it"
@@ -79,6 +82,12 @@ pub fn parse(contents: [u8]) -> Sheet {
         // In a spreadsheet's row, a name with a space could otherwise make up for an empty cell.
         if is_tabbed and 0 < tabbed_gaps(written) < words.size - 1 { fail Problem.mixed_gaps }
         frames.push(parse_row(words, line_number, edit columns, frames))
+
+        // A sung C#4 would otherwise be the sound C, with a note.
+        speech = words[words.size - 1]
+        if not note.is_empty() and written.ends_with(speech) and speech is not "." | "|" {
+          fail Problem.note_touches_sound(speech)
+        }
       }
     } catch problem {
       fail Mistake { line_number, problem }
