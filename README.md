@@ -16,6 +16,9 @@ input. `--length` can be at most 1000000, but there's no limit on a sheet that's
 `--keep-sync`, nearby holds make up the difference, so no sound moves. With `--holds-first`, the
 passage's long holds take the change before its action does.
 
+**Don't retime `expand`'s table.** It looks like a sheet, but a held sound looks repeated there:
+`ba` and a stroke are printed as `ba` twice, which a sheet reads as two sounds. Retime the original.
+
 The exit code is 1 if a request is refused, 2 for a mistake in the sheet or the command line, and 3
 if the output can't be written.
 
