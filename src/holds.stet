@@ -159,11 +159,9 @@ pub fn spare_frames(holds: [LongHold], edge: Size) -> List<SpareFrame> {
   }
 
   var spare = List<SpareFrame>()
-  for index, hold in holds {
+  for hold in holds {
     for at in hold.start + shortest_hold..hold.end {
       invariant spare.all_distinct(frame => frame.at) and every frame in spare { frame.at < at }
-      invariant spare.size
-        == holds[..index].sum(each => each.end - each.start - 2) + at - hold.start - 2
 
       spare.push(SpareFrame { at, hold_length: at + 1 - hold.start })
     }

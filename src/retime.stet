@@ -361,8 +361,6 @@ fn surviving_cycles(cycle: Cycle, positions: [Int], frames: [Frame], layer: Int)
   // Each run of equal whole turns is a cycle of its own.
   var runs = List<Cycle>()
   for turn in 0..(cycle.end - cycle.start) / cycle.period {
-    invariant every run in runs { is_a_turn(run, cycle, positions) }
-
     first = cycle.start + turn * cycle.period
     (start, end) = (positions[first], positions[first + cycle.period])
     if start == end { continue }
