@@ -50,6 +50,26 @@ test "expand prints every frame's stack, from a file or standard input" with sce
   })
 }
 
+test "expand reads a Windows file whose layers have cycles of different lengths" with scenarios {
+  input = "\u{feff}FRAME BG Rain Ada Speech\r\n1 street [r1 [W1 .\r\n2 | r2 | .\r\n"
+    + "3 | r3] W2 ba\r\n4 | : |] |\r\n5 | : : ba\r\n6 . : : .\r\n7 | : : .\r\n"
+  stdout = """
+    frame  BG      Rain  Ada  speech
+        1  street  r1    W1   .
+        2  street  r2    W1   .
+        3  street  r3    W2   ba
+        4  street  r1    W2   ba
+        5  street  r2    W1   ba
+        6  .       r3    W1   .
+        7  .       r1    W2   .
+
+    """
+  with_tool(() => {
+    scenarios.write_file("saved", input)
+    expect run_command("expand saved") == CommandResult { stdout }
+  })
+}
+
 test "a sheet that can't be read is reported, and nothing is printed" with scenarios {
   with_tool(() => {
     expect run_command("expand lost") == failure(2, "lost: no such file or folder")
@@ -158,6 +178,47 @@ test "a passage includes both of its ends" with scenarios {
   })
 }
 
+test "a whole sheet is lengthened around its speech, and its notes move too" with scenarios {
+  drawn = """
+    frame Ada speech
+    1 sit .
+    2 | . # blink
+    3 | .
+    4 R1 .
+    # she speaks
+    5 talk ba
+    6 | |
+    7 rest .
+    8 | .
+
+    """
+  stdout = """
+    frame  Ada   speech
+        1  sit   .
+        2  |     .
+        3  |     .       # blink
+        4  |     .
+        5  |     .
+        6  |     .
+        7  R1    .
+        8  |     .
+    # she speaks
+        9  talk  ba
+       10  |     |
+       11  rest  .
+       12  |     .
+       13  |     .
+       14  |     .
+
+    """
+  with_tool(() => {
+    scenarios.write_file("drawn", drawn)
+    expect run_command("retime drawn --length 14") == CommandResult { stdout }
+    expect run_command("retime drawn --from 5 --to 6 --length 3")
+      == failure(1, "can't lengthen frames 5 to 6: they're all tied to speech")
+  })
+}
+
 test "the saved file keeps the rules, or the old one is left alone" (
   sample: Sample,
   ends: Ends,
@@ -232,6 +293,45 @@ test "the original is never replaced, and a failed save is reported" with scenar
     expect read_file("shot") == greeting
     expect run_command("retime shot --length 4 -o lost/new")
       == failure(3, "can't write lost/new: no such file or folder")
+  })
+}
+
+const stand_and_wave = "frame Ada speech\n1 stand .\n2 | .\n3 | .\n4 wave .\n5 | .\n6 | .\n"
+
+test "a sheet that's an ordinary file may replace another, if its folder is there" with scenarios {
+  with_tool(() => {
+    scenarios.write_file("shot", stand_and_wave)
+    scenarios.write_file("draft", "an older draft\n")
+    expect run_command("retime shot --length 4 -o draft") == CommandResult {}
+    expect run_command("expand draft").stdout == """
+      frame  Ada    speech
+          1  stand  .
+          2  stand  .
+          3  wave   .
+          4  wave   .
+
+      """
+    expect run_command("retime shot --length 4 -o lost/new")
+      == failure(3, "can't write lost/new: no such file or folder")
+  })
+}
+
+test "a mistake in the sheet is reported before a wrong -o, and that before a refusal"
+    with scenarios {
+  mistaken = "frame\tAda\tspeech\n1\tstand\t.\n3\tsing high\tC#4\n"
+  with_tool(() => {
+    scenarios.write_file("shot", stand_and_wave)
+    expect run_command("retime shot --length 1 -o ./shot")
+      == failure(2, "--out is the sheet that's being read")
+    expect read_file("shot") == stand_and_wave
+
+    scenarios.write_file("shot", mistaken)
+    expect run_command("retime shot --length 3 -o shot") == failure(
+      2,
+      "shot:3: don't mix tabs and spaces between a row's cells: "
+        + "a name has no spaces, and an empty cell needs a '.'",
+    )
+    expect read_file("shot") == mistaken
   })
 }
 
