@@ -1,7 +1,9 @@
-// The xsheet command. This is the only module that touches files and streams.
+// The xsheet command. Only this module and output.stet touch files and streams.
 import cli
 import io
 import system { Stdin }
+import ./failure { Failure }
+import ./output
 import ./reader
 import ./rests { Change }
 import ./retime { retime, retime_in_sync }
@@ -41,14 +43,6 @@ Retiming is cli.Cli {
   out as "-o --out FILE"
 }
 
-table Outcome  | exit_code: u8 {
-  refused      | 1
-  bad_input    | 2
-  write_failed | 3
-}
-
-data Failure { outcome: Outcome, message: Text }
-
 fn load(file: cli.FileOrDash) -> Sheet {
   contents = io.reader_or_stdin(file.path()).read_all() catch e {
     fail Failure { outcome: :bad_input, message: e.unquoted() }
@@ -61,59 +55,9 @@ fn load(file: cli.FileOrDash) -> Sheet {
   }
 }
 
-// With `must_be_new`, the save itself refuses a file that has appeared since the disk was asked.
-fn write(text: Str, out: Path?, must_be_new: Bool = false) {
-  if must_be_new and out is some(target) {
-    io.save_new(target, text) catch e {
-      fail if e.reason is :exists { already_exists(target) } else { write_failure(e) }
-    }
-  } else {
-    io.save_or_print(out, add => add(text)) catch e { fail write_failure(e) }
-  }
-}
-
-fn write_failure(error: io.Error) -> Failure {
-  Failure { outcome: :write_failed, message: "can't write {error.unquoted()}" }
-}
-
-fn already_exists(target: Path) -> Failure {
-  message = "{target.display()} already exists, "
-    + "and --out replaces no file when the sheet is - or isn't an ordinary file"
-  Failure { outcome: :bad_input, message }
-}
-
-fn out_is_the_sheet() -> Failure {
-  Failure { outcome: :bad_input, message: "--out is the sheet that's being read" }
-}
-
-// Whether the sheet is named, and its name leads to an ordinary file. If the disk can't say, the
-// safe answer is no, and it's left to `load` to report why.
-fn is_ordinary_file(file: cli.FileOrDash) -> Bool {
-  source = file.path() else return false
-  found = io.stat(source) catch _ { return false }
-  found is some(origin) and origin.kind == :file
-}
-
-// Dropped frames can't be recovered, so the original is never replaced. A pipe hides which file
-// that is, so only a sheet that's an ordinary file `may_replace` any.
-fn check_target(target: Path, file: cli.FileOrDash, input: Stdin.stat_file, may_replace: Bool) {
-  if file.path() is some(source) and io.is_same_file(source, target) { fail out_is_the_sheet() }
-  if may_replace { return }
-  found = io.stat(target) else return
-  if found.kind == :file and not is_standard_stream(target) { fail already_exists(target) }
-  if file.path() is none and input is :ok(source) and found.is_same_file(source) {
-    fail out_is_the_sheet()
-  }
-}
-
-// These only add to what's printed, though they lead to a file if the shell has sent it to one.
-fn is_standard_stream(target: Path) -> Bool {
-  target.display() is "/dev/stdout" | "/dev/stderr" | "/dev/fd/1" | "/dev/fd/2"
-}
-
 fn run_retime(file: cli.FileOrDash, retiming: Retiming) {
   // Nothing is written unless the request was met, and then it's the revised sheet.
-  claim before write(text, _, _) {
+  claim before output.write(text, _) {
     if retiming.keep_sync {
       last retime_in_sync returned synced and text == writer.shorthand(synced.sheet)
     } else {
@@ -123,44 +67,20 @@ fn run_retime(file: cli.FileOrDash, retiming: Retiming) {
 
   // The rests are reported only once the sheet is written.
   claim before report(changes) {
-    write returned _ and last retime_in_sync returned synced and changes == synced.changes
+    output.write returned _ and last retime_in_sync returned synced and changes == synced.changes
   }
 
-  claim if succeeds { write returned _ }
-  claim never uses files except [load, io.exists, io.is_same_file, io.stat, write]
+  claim if succeeds { output.write returned _ }
+  claim never uses files except [load, io.exists, io.is_same_file, io.stat, output.write]
 
-  // A save goes ahead only once the disk has said that its target isn't the original.
-  claim before write(_, destination, _) {
-    if file.path() is some(source) and destination is some(saved) {
-      last io.is_same_file(source, saved) returned false
-    }
-  }
-
-  // The same goes for a file that standard input comes from, which is only known until it's read.
+  // The original is never replaced. A file that comes in by `<` is only known until it's read.
   claim before load(_) { file.path() is not none or Stdin.stat_file called }
-  claim before write(_, destination, _) {
-    if file.path() is none and destination is some(saved) {
-      any Stdin.stat_file returned input {
-        if input is :ok(source) {
-          last io.stat(saved) returned found
-            and not (found is some(target) and target.is_same_file(source))
-        }
-      }
-    }
+  claim before output.write(_, saved) {
+    if saved.path() is some(target) { output.is_not_the_sheet(target, file) }
   }
 
-  // A pipe hides its file, so only a sheet that the disk has said is an ordinary file is saved over
-  // one. For any other, the one call that can replace a file gets only a standard stream, or a name
-  // that the disk has said isn't an ordinary file.
-  claim never uses files except [load, files.read, io.save_new, io.save_or_print]
-  claim before io.save_or_print(destination, _) {
-    if destination is some(saved) {
-      is_standard_stream(saved)
-        or (last io.stat(saved) returned found
-          and not (found is some(target) and target.kind == :file))
-        or (file.path() is some(source)
-          and io.stat(source) returned some(io.Stat { kind: :file, .. }))
-    }
+  claim before io.save_or_print(out, _) {
+    if out is some(target) { output.may_be_replaced(target, file) }
   }
 
   // What's retimed is the sheet that was read, and the passage, length and way that were asked for.
@@ -176,20 +96,9 @@ fn run_retime(file: cli.FileOrDash, retiming: Retiming) {
   claim before retime(_, asked) { asked.length <= 1_000_000 }
   claim before retime_in_sync(_, asked) { asked.length <= 1_000_000 }
 
-  // These come first, since a pipe's name may be gone, or lead elsewhere, once it has been read.
-  input = Stdin.stat_file()
-  may_replace = is_ordinary_file(file)
+  origin = output.origin_of(file)
   sheet = load(file)
-  out = retiming.out?.path()
-  var must_be_new = false
-  if out is some(target) {
-    {
-      must_be_new = not may_replace and not io.exists(target)
-      check_target(target, file, input, may_replace)
-    } catch io.Error(e) {
-      fail write_failure(e)
-    }
-  }
+  destination = output.choose(origin, retiming.out?.path())
 
   // With no --to, a --from that's past the end makes a passage that's refused for that reason.
   end = retiming.to else max(sheet.frames.size, retiming.from)
@@ -215,7 +124,7 @@ fn run_retime(file: cli.FileOrDash, retiming: Retiming) {
   }
 
   // This comes after the `if`, so that the old sheet's memory is free by the time the text is made.
-  write(writer.shorthand(retimed), out, must_be_new)
+  output.write(writer.shorthand(retimed), destination)
   if not changed_rests.is_empty() { report(changed_rests) }
 }
 
@@ -263,7 +172,7 @@ fn explain_sync(refusal: sync.Refusal, request: Request, frame_count: Size) -> T
 
 fn run(command: Command) {
   match command {
-    :expand(file) => write(writer.expanded(load(file)), none)
+    :expand(file) => output.write(writer.expanded(load(file)), :standard_output)
     :retime(file, retiming) => run_retime(file, retiming)
   }
 }
