@@ -6,7 +6,7 @@ import ./failure { Failure }
 import ./output
 import ./reader
 import ./rests { Change }
-import ./retime { retime, retime_in_sync }
+import ./retime { Revision, retime, retime_in_sync }
 import ./sheet { Sheet }
 import ./sync
 import ./timing { Refusal, Request }
@@ -57,23 +57,23 @@ fn load(file: cli.FileOrDash) -> Sheet {
 
 fn run_retime(file: cli.FileOrDash, retiming: Retiming) {
   // Nothing is written unless the request was met, and then it's the revised sheet.
-  claim before output.write(text, _) {
-    if retiming.keep_sync {
-      last retime_in_sync returned synced and text == writer.shorthand(synced.sheet)
-    } else {
-      last retime returned revised and text == writer.shorthand(revised)
-    }
+  claim before revise_as_asked(given, asked) {
+    last load returned loaded and given == loaded and identical(asked, retiming)
   }
 
-  // The rests are reported only once the sheet is written.
-  claim before report(changes) {
-    output.write returned _ and last retime_in_sync returned synced and changes == synced.changes
+  claim before output.write(text, _) {
+    last revise_as_asked returned revised and text == writer.shorthand(revised.sheet)
   }
 
   claim if succeeds { output.write returned _ }
-  claim never uses files except [load, io.exists, io.is_same_file, io.stat, output.write]
+
+  // The rests are reported only once the sheet is written.
+  claim before report(changes) {
+    output.write returned _ and last revise_as_asked returned revised and changes == revised.changes
+  }
 
   // The original is never replaced. A file that comes in by `<` is only known until it's read.
+  claim never uses files except [load, io.exists, io.is_same_file, io.stat, output.write]
   claim before load(_) { file.path() is not none or Stdin.stat_file called }
   claim before output.write(_, saved) {
     if saved.path() is some(target) { output.is_not_the_sheet(target, file) }
@@ -83,22 +83,30 @@ fn run_retime(file: cli.FileOrDash, retiming: Retiming) {
     if out is some(target) { output.may_be_replaced(target, file) }
   }
 
-  // What's retimed is the sheet that was read, and the passage, length and way that were asked for.
-  claim before retime(given, asked) {
-    last load returned loaded and given == loaded and is_as_asked(asked, retiming, given)
-  }
-
-  claim before retime_in_sync(given, asked) {
-    last load returned loaded and given == loaded and is_as_asked(asked, retiming, given)
-  }
-
-  // A mistyped length never reaches the work that would take its memory.
-  claim before retime(_, asked) { asked.length <= 1_000_000 }
-  claim before retime_in_sync(_, asked) { asked.length <= 1_000_000 }
-
   origin = output.origin_of(file)
   sheet = load(file)
   destination = output.choose(origin, retiming.out?.path())
+
+  // This is the old sheet's last use, so its memory is free by the time that the text is made.
+  revision = revise_as_asked(sheet, retiming)
+  output.write(writer.shorthand(revision.sheet), destination)
+  if not revision.changes.is_empty() { report(revision.changes) }
+}
+
+fn revise_as_asked(sheet: Sheet, retiming: Retiming) -> Revision {
+  // What's retimed is this sheet, with the passage, the length and the options that were asked for.
+  claim before retime(given, asked) { given == sheet and is_as_asked(asked, retiming, sheet) }
+  claim before retime_in_sync(given, asked) {
+    given == sheet and is_as_asked(asked, retiming, sheet)
+  }
+
+  claim if succeeds {
+    if retiming.keep_sync {
+      last retime_in_sync returned synced and result == synced
+    } else {
+      last retime returned revised and result.sheet == revised and result.changes.is_empty()
+    }
+  }
 
   // With no --to, a --from that's past the end makes a passage that's refused for that reason.
   end = retiming.to else max(sheet.frames.size, retiming.from)
@@ -109,28 +117,23 @@ fn run_retime(file: cli.FileOrDash, retiming: Retiming) {
     holds_first: retiming.holds_first,
   }
 
-  (retimed, changed_rests) = if retiming.keep_sync {
-    synced = retime_in_sync(sheet, request) catch refusal {
+  if retiming.keep_sync {
+    return retime_in_sync(sheet, request) catch refusal {
       fail Failure { outcome: :refused, message: explain_sync(refusal, request, sheet.frames.size) }
     }
-
-    (synced.sheet, synced.changes)
-  } else {
-    revised = retime(sheet, request) catch refusal {
-      fail Failure { outcome: :refused, message: explain(refusal, request, sheet.frames.size) }
-    }
-
-    (revised, List<Change>())
   }
 
-  // This comes after the `if`, so that the old sheet's memory is free by the time the text is made.
-  output.write(writer.shorthand(retimed), destination)
-  if not changed_rests.is_empty() { report(changed_rests) }
+  revised = retime(sheet, request) catch refusal {
+    fail Failure { outcome: :refused, message: explain(refusal, request, sheet.frames.size) }
+  }
+
+  Revision { sheet: revised, changes: [] }
 }
 
 spec fn is_as_asked(request: Request, retiming: Retiming, sheet: Sheet) -> Bool {
   request.start + 1 == retiming.from
     and request.length == retiming.length
+    and request.length <= 1_000_000  // A mistyped length never reaches the work that takes memory.
     and request.holds_first == retiming.holds_first
     and if retiming.to is some(to) {
       request.end == to

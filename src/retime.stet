@@ -136,11 +136,11 @@ pub fn retime(sheet: Sheet, request: Request) -> Sheet {
   revised
 }
 
-// A revised sheet, and the rests that made up for its passage's new length.
-pub data Synced { sheet: Sheet, changes: List<Change> }
+// A revised sheet, and any rests that made up for its passage's new length.
+pub data Revision { sheet: Sheet, changes: List<Change> }
 
 // Retimes a passage without moving any sound.
-pub fn retime_in_sync(sheet: Sheet, request: Request) -> Synced {
+pub fn retime_in_sync(sheet: Sheet, request: Request) -> Revision {
   // The sheet is as long as before. Every sound is on the same frames, with the same drawings.
   claim if succeeds {
     result.sheet.frames.size == sheet.frames.size and every at, frame in result.sheet.frames {
@@ -195,7 +195,7 @@ pub fn retime_in_sync(sheet: Sheet, request: Request) -> Synced {
     order_is_kept(sheet.frames, plan.copies, column)
   }
 
-  Synced { sheet: revise(sheet, plan.copies), changes: plan.changes }
+  Revision { sheet: revise(sheet, plan.copies), changes: plan.changes }
 }
 
 // Makes `copies[at]` copies of each frame, and moves the brackets and the notes to match.
