@@ -1,8 +1,4 @@
 // Finds long holds, and decides which of a passage's give or take frames with --holds-first.
-import ./proofs/chains { is_gentle_cut }
-import ./proofs/cuts { has_layers }
-import ./proofs/order { keeps_every_exposure }
-import ./proofs/trades { repeats_can_go }
 import ./sheet { Frame }
 
 // No long hold is cut below this many frames, so action on ones and twos has none to give.
@@ -113,15 +109,21 @@ pub fn frame_to_repeat(frames: [Frame], start: Size, end: Size) -> Size? {
   longest.end - 1
 }
 
+// Whether a plan only drops frames, and only those that are late in a long hold of `start..end`.
+pub spec fn is_a_cut(frames: [Frame], start: Int, end: Int, copies: [Int]) -> Bool {
+  0 <= start <= end <= frames.size == copies.size and every at, count in copies {
+    count == 1 or (count == 0 and is_late_in_a_hold(frames, start, end, at))
+  }
+}
+
 // Drops as many as `surplus` frames from the long holds of the passage `start..end`, or else all
 // that they can spare. Returns the number of copies of each frame.
 pub fn cut(frames: [Frame], start: Size, end: Size, surplus: Size) -> List<Int> {
-  proved require start < end <= frames.size, has_layers(frames, frames[0].stack.size)
+  proved require start < end <= frames.size
 
-  claim is_gentle_cut(frames, frames[0].stack.size, start, end, result)
+  claim is_a_cut(frames, start, end, result)
   claim frames.size - result.sum() <= surplus
   claim if can_make(frames, start, end, -surplus) { frames.size - result.sum() == surplus }
-  claim every at, count in result { count == 1 or is_in_a_long_hold(frames, start, end, at) }
 
   spare = spare_frames(long_holds(frames, start, end), end)
   var copies = List.filled(frames.size, 1)
@@ -132,13 +134,6 @@ pub fn cut(frames: [Frame], start: Size, end: Size, surplus: Size) -> List<Int> 
     }
 
     copies[spare[given].at] = 0
-  }
-
-  prove every at, count in copies { count == 1 or is_late_in_a_hold(frames, start, end, at) }
-  prove every column in 0..=frames[0].stack.size + 1 {
-    keeps_every_exposure(frames, copies, column)
-  } by {
-    repeats_can_go(frames, column, List.filled(frames.size, 1), copies, frames.size)
   }
 
   copies

@@ -11,6 +11,10 @@ pub data Frame {
 
 pub fn Frame.is_spoken(self) -> Bool { @sound is not none }
 
+pub spec fn has_layers(frames: [Frame], layer_count: Int) -> Bool {
+  every frame in frames { frame.stack.size == layer_count }
+}
+
 // The layers are the first columns, and the speech is the one after them. After that comes the
 // picture, which is what all the layers show together.
 pub fn Frame.matches(self, other: Frame, column: Size) -> Bool {

@@ -1,10 +1,9 @@
 // Plans a retiming that moves no sound, by trading frames between the passage and its rests.
 import ./holds { can_make, is_in_a_long_hold }
-import ./proofs/cuts { has_layers }
 import ./proofs/order { keeps_every_exposure }
 import ./proofs/trades { is_resized }
 import ./rests { Change, Side, is_third_or_later }
-import ./sheet { Frame }
+import ./sheet { Frame, has_layers }
 import ./timing { Request }
 
 pub type Refusal = past_the_end | out_of_range(least: Int, greatest: Int)

@@ -2,16 +2,16 @@
 // dropped, so the layers and the speech can't slip against each other.
 import ./holds
 import ./proofs/chains {
-  chains_agree, cutting_costs_nothing, is_chain, is_within_reach, left_by, stays_inside,
+  a_cut_loses_nothing, chains_agree, cutting_costs_nothing, is_chain, is_within_reach, left_by,
+  stays_inside,
 }
 import ./proofs/copies as lemmas { copied }
-import ./proofs/cuts { has_layers }
 import ./proofs/order {
   changes_after, exposure_start, keeps_every_exposure, order_is_kept, order_needs_every_exposure,
   order_of,
 }
 import ./proofs/shortest { is_last_chance, keeps_only_last_chances, no_plan_drops_more }
-import ./sheet { Frame }
+import ./sheet { Frame, has_layers }
 import ./spread { spread }
 
 // Asks for the frames in `start..end` to last for `length` frames.
@@ -179,13 +179,17 @@ fn shorten_holds_first(frames: [Frame], layer_count: Size, request: Request) -> 
   surplus = request.end - request.start - request.length
   cut = holds.cut(frames, request.start, request.end, surplus)
   given = frames.size - cut.sum()
+  prove every column in 0..=layer_count + 1 { keeps_every_exposure(frames, cut, column) } by {
+    a_cut_loses_nothing(frames, request.start, request.end, cut, column)
+  }
+
   if given == surplus { return cut }
 
   remainder = Request { start: request.start, end: request.end - given, length: request.length }
   proof lemmas.size_is_the_sum(frames, cut, cut.size)
   proof lemmas.no_frame_is_invented(frames, cut, cut.size)
-  proof cutting_costs_nothing(frames, layer_count, layer_count, request, cut, remainder)
-  proof cutting_costs_nothing(frames, layer_count, layer_count + 1, request, cut, remainder)
+  proof cutting_costs_nothing(frames, layer_count, request, cut, remainder)
+  proof cutting_costs_nothing(frames, layer_count + 1, request, cut, remainder)
   second = plan(apply(frames, cut), layer_count, remainder) catch _ {
     // So the option adds no refusal, and no panic in the place of one.
     prove false
@@ -193,7 +197,7 @@ fn shorten_holds_first(frames: [Frame], layer_count: Size, request: Request) -> 
   }
 
   copies = chain(cut, second)
-  proof chains_agree(frames, layer_count, request.start, request.end, cut, second, copies)
+  proof chains_agree(frames, layer_count + 1, request.start, request.end, cut, second, copies)
   copies
 }
 

@@ -1,9 +1,12 @@
 // Why a plan for the frames that a cut leaves is as good as a plan for the frames before the cut.
+import ../holds { is_a_cut }
 import ../sheet { Frame }
 import ../timing { Request, is_valid_plan, passage_length }
 import ./copies { copied, size_is_the_sum }
-import ./cuts { a_stand_in_serves, a_stand_in_stays, can_stand_in, has_layers }
-import ./order { keeps_every_exposure, order_is_kept, order_needs_every_exposure, order_of }
+import ./order {
+  changes_after, keeps_every_exposure, order_is_kept, order_needs_every_exposure, order_of,
+}
+import ./trades { repeats_can_go }
 
 // Whether a plan changes only silent frames in `start..end`.
 pub spec fn stays_inside(frames: [Frame], start: Int, end: Int, copies: [Int]) -> Bool {
@@ -12,18 +15,12 @@ pub spec fn stays_inside(frames: [Frame], start: Int, end: Int, copies: [Int]) -
   }
 }
 
-// Whether a plan only drops silent frames in `start..end`, and keeps every picture and pause.
-pub spec fn is_gentle_cut(
-  frames: [Frame],
-  layer_count: Int,
-  start: Int,
-  end: Int,
-  cut: [Int],
-) -> Bool {
-  0 <= start <= end <= frames.size == cut.size
-    and stays_inside(frames, start, end, cut)
-    and every count in cut { 0 <= count <= 1 }
-    and every column in 0..=layer_count + 1 { keeps_every_exposure(frames, cut, column) }
+// A cut drops only frames that repeat the one above, so every column keeps its exposures.
+pub proof fn a_cut_loses_nothing(frames: [Frame], start: Int, end: Int, cut: [Int], column: Int) {
+  require is_a_cut(frames, start, end, cut)
+  claim keeps_every_exposure(frames, cut, column)
+
+  repeats_can_go(frames, column, cut.map(_ => 1), cut, frames.size)
 }
 
 // The counts in `copies` of those of the first `n` frames that `cut` leaves.
@@ -113,28 +110,29 @@ pub spec fn is_chain(cut: [Int], second: [Int], copies: [Int]) -> Bool {
 // The chain keeps the rules just if its second part does.
 pub proof fn chains_agree(
   frames: [Frame],
-  layer_count: Int,
+  last_column: Int,
   start: Int,
   end: Int,
   cut: [Int],
   second: [Int],
   copies: [Int],
 ) {
-  require is_gentle_cut(frames, layer_count, start, end, cut), is_chain(cut, second, copies)
+  require is_a_cut(frames, start, end, cut), is_chain(cut, second, copies)
 
   spec left = copied(frames, cut, cut.size)
   claim second.size == left.size == cut.sum() and second.sum() == copies.sum()
   claim stays_inside(frames, start, end, copies)
     == stays_inside(left, start, end - cut.size + cut.sum(), second)
-  claim every column in 0..=layer_count + 1 {
+  claim every column in 0..=last_column {
     keeps_every_exposure(frames, copies, column) == keeps_every_exposure(left, second, column)
   }
 
   both_make_the_same(frames, cut, copies, cut.size)
   both_stay_inside(frames, start, end, cut, copies, cut.size)
-  prove every column in 0..=layer_count + 1 {
+  prove every column in 0..=last_column {
     keeps_every_exposure(frames, copies, column) == keeps_every_exposure(left, second, column)
   } by {
+    a_cut_loses_nothing(frames, start, end, cut, column)
     order_is_kept(frames, cut, column)
     if keeps_every_exposure(frames, copies, column) {
       order_is_kept(frames, copies, column)
@@ -153,31 +151,24 @@ pub spec fn is_within_reach(frames: [Frame], last_column: Int, request: Request)
   }
 }
 
-// Whether `cut` is gentle, and `remainder` asks for the same length from what it leaves.
-pub spec fn leaves(
-  frames: [Frame],
-  layer_count: Int,
-  request: Request,
-  cut: [Int],
-  remainder: Request,
-) -> Bool {
-  is_gentle_cut(frames, layer_count, request.start, request.end, cut)
+// Whether `cut` is a cut of the passage, and `remainder` asks for the same length from what it
+// leaves.
+pub spec fn leaves(frames: [Frame], request: Request, cut: [Int], remainder: Request) -> Bool {
+  is_a_cut(frames, request.start, request.end, cut)
     and remainder.start == request.start
     and remainder.end == request.end - cut.size + cut.sum()
     and remainder.length == request.length
 }
 
-// A length that was within reach before a gentle cut still is after it.
+// A length that was within reach before a cut still is after it.
 pub proof fn cutting_costs_nothing(
   frames: [Frame],
-  layer_count: Int,
   last_column: Int,
   request: Request,
   cut: [Int],
   remainder: Request,
 ) {
-  require has_layers(frames, layer_count), 0 <= last_column <= layer_count + 1
-  require leaves(frames, layer_count, request, cut, remainder)
+  require leaves(frames, request, cut, remainder)
   claim if is_within_reach(frames, last_column, request) {
     is_within_reach(copied(frames, cut, cut.size), last_column, remainder)
   }
@@ -192,64 +183,57 @@ pub proof fn cutting_costs_nothing(
       order_needs_every_exposure(frames, copies, column)
     }
 
-    stand_ins_take_over(frames, layer_count, last_column, request, cut, remainder, copies, 0)
+    kept_frames_move_up(frames, last_column, request, cut, remainder, copies, frames.size)
   }
 }
 
-// From frame `at` on, each frame that `copies` keeps and `cut` drops is swapped for its stand-in.
-proof fn stand_ins_take_over(
+// Going up through the first `n` frames, each that `copies` keeps and `cut` drops gives its place
+// to the frame above, which shows the same. That ends in a plan that drops all that `cut` does.
+proof fn kept_frames_move_up(
   frames: [Frame],
-  layer_count: Int,
   last_column: Int,
   request: Request,
   cut: [Int],
   remainder: Request,
   copies: [Int],
-  at: Int,
+  n: Int,
 ) {
-  require has_layers(frames, layer_count), 0 <= last_column <= layer_count + 1
-  require leaves(frames, layer_count, request, cut, remainder)
+  require leaves(frames, request, cut, remainder)
   require copies.size == frames.size, stays_inside(frames, request.start, request.end, copies)
   require every column in 0..=last_column { keeps_every_exposure(frames, copies, column) }
   require passage_length(request, copies) <= request.length
-  require 0 <= at <= frames.size, every i in 0..at { cut[i] == 1 or copies[i] == 0 }
-  decreases frames.size - at
+  require 0 <= n <= frames.size, every at in n..frames.size { cut[at] == 1 or copies[at] == 0 }
+  decreases n
 
   spec left = copied(frames, cut, cut.size)
   claim is_within_reach(left, last_column, remainder)
 
-  if at == frames.size {
-    spec second = left_by(cut, copies, at)
-    chains_agree(frames, layer_count, request.start, request.end, cut, second, copies)
+  if n == 0 {
+    spec second = left_by(cut, copies, cut.size)
+    chains_agree(frames, last_column, request.start, request.end, cut, second, copies)
     prove every column in 0..=last_column {
       order_of(copied(left, second, left.size), column) == order_of(left, column)
     } by {
       order_is_kept(left, second, column)
     }
-  } else if cut[at] == 1 or copies[at] == 0 {
-    stand_ins_take_over(frames, layer_count, last_column, request, cut, remainder, copies, at + 1)
+  } else if cut[n - 1] == 1 or copies[n - 1] == 0 {
+    kept_frames_move_up(frames, last_column, request, cut, remainder, copies, n - 1)
   } else {
-    a_stand_in_stays(frames, layer_count, cut, at)
-    prove every heir in 0..frames.size {
-      if cut[heir] > 0 and can_stand_in(frames, layer_count, at, heir) {
-        is_within_reach(left, last_column, remainder)
-      }
-    } by {
-      spec swapped = copies.with_item_at(at, 0).with_item_at(heir, 1)
-      prove every column in 0..=last_column { keeps_every_exposure(frames, swapped, column) } by {
-        a_stand_in_serves(frames, layer_count, column, copies, swapped, at, heir)
-      }
-
-      stand_ins_take_over(
-        frames,
-        layer_count,
-        last_column,
-        request,
-        cut,
-        remainder,
-        swapped,
-        at + 1,
-      )
+    spec moved = copies.with_item_at(n - 1, 0).with_item_at(n - 2, 1)
+    prove every column in 0..=last_column { keeps_every_exposure(frames, moved, column) } by {
+      one_can_go(frames, column, copies, moved, n - 1)
     }
+
+    kept_frames_move_up(frames, last_column, request, cut, remainder, moved, n - 1)
   }
+}
+
+// A frame can go if the one above it stays, and shows the same.
+proof fn one_can_go(frames: [Frame], column: Int, was: [Int], now: [Int], at: Int) {
+  require was.size == frames.size,
+    now.size == frames.size,
+    keeps_every_exposure(frames, was, column)
+  require not changes_after(frames, column, at - 1), now[at - 1] > 0
+  require every i, count in was { i == at or count <= 0 or now[i] > 0 }
+  claim keeps_every_exposure(frames, now, column)
 }
