@@ -1,4 +1,6 @@
-// Finds long holds, and decides which of a passage's give or take frames with --holds-first.
+// Finds long holds, and decides which of them give or take frames. They're a passage's own with
+// --holds-first, and the rests beside it with --keep-sync.
+import ./proofs/trades { is_resized, later_frames_move }
 import ./sheet { Frame }
 
 // No long hold is cut below this many frames, so action on ones and twos has none to give.
@@ -8,6 +10,19 @@ const shortest_hold = 2
 pub data LongHold { start: Size, end: Size }
 
 fn LongHold.size(self) -> Int { @end - @start }
+
+// The long holds of `start..end`. The longest gives or takes first, or on a tie the one that's
+// nearest to `edge`.
+pub type LongHolds {
+  pub readonly start: Size,
+  pub readonly end: Size,
+  pub readonly all: List<LongHold>,
+  pub readonly can_give: Size,  // Each can give all but its first two frames.
+  edge: Size,
+}
+  claim @start <= @end and are_in_order(@all)
+  claim every hold in @all { @start <= hold.start and hold.start + 3 <= hold.end <= @end }
+  claim @can_give == @all.sum(hold => hold.end - hold.start - 2)
 
 // Whether frame `at` is in a long hold of `start..end`, and isn't one of its first two.
 pub spec fn is_late_in_a_hold(frames: [Frame], start: Int, end: Int, at: Int) -> Bool {
@@ -37,7 +52,46 @@ pub spec fn can_make(frames: [Frame], start: Int, end: Int, change: Int) -> Bool
   -change <= range_list(start, end).count(at => is_late_in_a_hold(frames, start, end, at))
 }
 
-pub fn long_holds(frames: [Frame], start: Size, end: Size) -> List<LongHold> {
+// Whether a plan only drops frames, and only those that are late in a long hold of `start..end`.
+pub spec fn is_a_cut(frames: [Frame], start: Int, end: Int, copies: [Int]) -> Bool {
+  0 <= start <= end <= frames.size == copies.size and every at, count in copies {
+    count == 1 or (count == 0 and is_late_in_a_hold(frames, start, end, at))
+  }
+}
+
+pub fn LongHolds.new(frames: [Frame], start: Size, end: Size, edge: Size) -> LongHolds {
+  proved require start <= end <= frames.size
+
+  claim result.start == start and result.end == end and result.are_in(frames)
+  claim result.can_give
+    == range_list(start, end).count(at => is_late_in_a_hold(frames, start, end, at))
+  claim if can_make(frames, start, end, 1) { result.can_take() }
+
+  all = long_holds(frames, start, end)
+  LongHolds {
+    start,
+    end,
+    all,
+    can_give: all.sum(hold => hold.end - hold.start - shortest_hold),
+    edge,
+  }
+}
+
+// Whether they were found in these frames.
+pub spec fn LongHolds.are_in(self, frames: [Frame]) -> Bool {
+  @end <= frames.size and every at in @start..@end {
+    if @has_late_frame(at) { is_late_in_a_hold(frames, @start, @end, at) }
+  }
+}
+
+pub spec fn LongHolds.has_late_frame(self, at: Int) -> Bool {
+  any hold in @all { hold.start + 2 <= at < hold.end }
+}
+
+// One long hold can take any number of frames.
+pub fn LongHolds.can_take(self) -> Bool { not @all.is_empty() }
+
+fn long_holds(frames: [Frame], start: Size, end: Size) -> List<LongHold> {
   proved require start <= end <= frames.size
 
   claim are_in_order(result) and every hold in result {
@@ -94,74 +148,65 @@ spec fn are_in_order(holds: [LongHold]) -> Bool {
   }
 }
 
-// The frame whose repeats lengthen the passage `start..end`: the last of its longest long hold, or
-// on a tie of the later one.
-pub fn frame_to_repeat(frames: [Frame], start: Size, end: Size) -> Size? {
-  proved require start <= end <= frames.size
+// Makes them longer by `change` frames in all, or shorter if that's negative. `copies` has the
+// number of copies of each of the sheet's frames.
+pub fn LongHolds.resize(self, change: Int, edit copies: [Int]) {
+  proved require change >= -@can_give, change <= 0 or @can_take()
+  proved require @end <= copies.size, every at in @start..@end { copies[at] == 1 }
 
-  claim if result is some(at) {
-    start <= at < end and is_in_a_long_hold(frames, start, end, at)
+  claim is_resized(old copies, copies, @start, @end, change)
+  claim every at in @start..@end {
+    copies[at] == 1
+      or (@has_late_frame(at) and copies[at] == if change > 0 { 1 + change } else { 0 })
   }
 
-  claim if can_make(frames, start, end, 1) { result is not none }
+  if change > 0 {
+    // They all go to the frame that would be given first.
+    longest = @all.min_by(hold => @rank(hold.last_frame())) else panic("there's a long hold")
+    copies[longest.end - 1] += change
+  } else if change < 0 {
+    late = @late_frames()
+    for given in 0..-change {
+      invariant copies.size == (old copies).size and copies.sum() == (old copies).sum() - given
+      invariant every at in 0..copies.size {
+        copies[at] == (old copies)[at]
+          or (copies[at] == 0 and any i in 0..given { late[i].at == at })
+      }
 
-  longest = try long_holds(frames, start, end).max_by(hold => (hold.size(), hold.start))
-  longest.end - 1
-}
-
-// Whether a plan only drops frames, and only those that are late in a long hold of `start..end`.
-pub spec fn is_a_cut(frames: [Frame], start: Int, end: Int, copies: [Int]) -> Bool {
-  0 <= start <= end <= frames.size == copies.size and every at, count in copies {
-    count == 1 or (count == 0 and is_late_in_a_hold(frames, start, end, at))
-  }
-}
-
-// Drops as many as `surplus` frames from the long holds of the passage `start..end`, or else all
-// that they can spare. Returns the number of copies of each frame.
-pub fn cut(frames: [Frame], start: Size, end: Size, surplus: Size) -> List<Int> {
-  proved require start < end <= frames.size
-
-  claim is_a_cut(frames, start, end, result)
-  claim frames.size - result.sum() <= surplus
-  claim if can_make(frames, start, end, -surplus) { frames.size - result.sum() == surplus }
-
-  spare = spare_frames(long_holds(frames, start, end), end)
-  var copies = List.filled(frames.size, 1)
-  for given in 0..min(surplus, spare.size) {
-    invariant copies.size == frames.size and copies.sum() == frames.size - given
-    invariant every at, count in copies {
-      count == 1 or (count == 0 and any i in 0..given { spare[i].at == at })
+      copies[late[given].at] = 0
     }
-
-    copies[spare[given].at] = 0
   }
 
-  copies
+  proof later_frames_move(old copies, copies, @start, @end, change)
 }
 
 // A long hold's frame that isn't one of its first two. It's the last when the hold has that length.
-pub data SpareFrame { at: Size, hold_length: Size }
+data LateFrame { at: Size, hold_length: Size }
 
-// The frames that the holds can give, in the order that they're given: each is the last of
-// whichever hold is then longest, or on a tie of the one that's nearest to `edge`.
-pub fn spare_frames(holds: [LongHold], edge: Size) -> List<SpareFrame> {
-  proved require are_in_order(holds), every hold in holds { hold.end - hold.start >= 3 }
+fn LongHold.last_frame(self) -> LateFrame { LateFrame { at: @end - 1, hold_length: @size() } }
 
-  claim result.size == holds.sum(hold => hold.end - hold.start - 2)
+// The lowest is given first.
+fn LongHolds.rank(self, frame: LateFrame) -> (Int, Int) {
+  (-frame.hold_length, (frame.at - @edge).abs())
+}
+
+// In the order that they're given, so each is the last of whichever hold is then longest.
+fn LongHolds.late_frames(self) -> List<LateFrame> {
+  claim result.size == @can_give
   claim result.all_distinct(frame => frame.at)
-  claim every frame in result {
-    any hold in holds { hold.start + 2 <= frame.at < hold.end }
-  }
+  claim every frame in result { @has_late_frame(frame.at) }
 
-  var spare = List<SpareFrame>()
-  for hold in holds {
+  var late = List<LateFrame>()
+  for index, hold in @all {
+    invariant late.size == @all[..index].sum(each => each.end - each.start - 2)
+
     for at in hold.start + shortest_hold..hold.end {
-      invariant spare.all_distinct(frame => frame.at) and every frame in spare { frame.at < at }
+      invariant late.all_distinct(frame => frame.at) and every frame in late { frame.at < at }
 
-      spare.push(SpareFrame { at, hold_length: at + 1 - hold.start })
+      late.push(LateFrame { at, hold_length: at + 1 - hold.start })
     }
   }
 
-  spare.sort_by(frame => (-frame.hold_length, (frame.at - edge).abs()))
-  spare
+  late.sort_by(frame => @rank(frame))
+  late
 }

@@ -43,7 +43,10 @@ test "a hold that's all speech takes no frames" {
 // Takes up to `surplus` frames from a whole sheet's long holds, and returns each frame's copies.
 fn after_cut(columns: [Str], surplus: Size) -> Text {
   frames = sheet_of(columns).frames
-  cut(frames, 0, frames.size, surplus).map(count => "{count}").join(" ")
+  long_holds = LongHolds(frames, 0, frames.size, edge: frames.size)
+  var copies = List.filled(frames.size, 1)
+  long_holds.resize(-min(surplus, long_holds.can_give), edit copies)
+  copies.map(count => "{count}").join(" ")
 }
 
 test "each frame comes from the end of the hold that's then longest, or on a tie later" {

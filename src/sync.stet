@@ -1,8 +1,8 @@
 // Plans a retiming that moves no sound, by trading frames between the passage and its rests.
-import ./holds { can_make, is_in_a_long_hold }
+import ./holds { LongHolds, can_make, is_in_a_long_hold }
 import ./proofs/order { keeps_every_exposure }
 import ./proofs/trades { is_resized }
-import ./rests { Change, Side, is_third_or_later }
+import ./rests { Change, are_rests }
 import ./sheet { Frame, has_layers }
 import ./timing { Request }
 
@@ -22,10 +22,18 @@ data Stretch {
 // What can change in a passage. From its first spoken frame to its last, nothing does.
 type Shape = silent(whole: Stretch) | spoken(lead_in: Stretch, tail: Stretch)
 
-data Passage { before: Side, shape: Shape, after: Side }
+// A passage, between the rests of its two sides.
+data Passage { before: LongHolds, shape: Shape, after: LongHolds }
 
 // How many frames a stretch can lose or gain, by trading with one side.
 data Leeway { shrink: Size, grow: Size }
+
+// Whether frame `at` shows the same as the two above it.
+spec fn is_third_or_later(frames: [Frame], at: Int) -> Bool {
+  2 <= at < frames.size
+    and frames[at].stack == frames[at - 1].stack
+    and frames[at].stack == frames[at - 2].stack
+}
 
 // Whether frame `at` is in a rest of either side, and isn't one of that rest's first two.
 pub spec fn is_late_in_a_rest(frames: [Frame], request: Request, at: Int) -> Bool {
@@ -151,15 +159,15 @@ pub fn plan(frames: [Frame], layer_count: Size, request: Request) -> Plan {
   prove copies[..request.start].sum() == request.start - early
   prove copies[..request.end].sum() == request.end + late
   prove copies[..frames.size].sum() == frames.size
-  changes = passage.before.changes(copies) + passage.after.changes(copies)
+  changes = rests.changed(passage.before, copies) + rests.changed(passage.after, copies)
   Plan { copies, changes }
 }
 
 fn Passage.new(frames: [Frame], layer_count: Size, start: Size, end: Size) -> Passage {
   proved require start < end <= frames.size
 
-  claim result.before.end == start and result.before.is_in(frames)
-  claim result.after.start == end and result.after.is_in(frames)
+  claim result.before.end == start and are_rests(result.before, frames)
+  claim result.after.start == end and are_rests(result.after, frames)
   claim match result.shape {
     :silent(whole) => whole.start == start and whole.end == end and whole.is_in(frames, layer_count)
     :spoken(lead_in, tail) => start == lead_in.start
@@ -183,7 +191,7 @@ fn Passage.new(frames: [Frame], layer_count: Size, start: Size, end: Size) -> Pa
     )
   }
 
-  Passage { before: rests.side_before(frames, start), shape, after: rests.side_after(frames, end) }
+  Passage { before: rests.before(frames, start), shape, after: rests.after(frames, end) }
 }
 
 // The least and greatest lengths that it can be given.
@@ -298,9 +306,9 @@ fn Stretch.resize(
   }
 }
 
-fn leeway(stretch: Stretch, side: Side) -> Leeway {
-  if stretch.size() == 0 or not side.has_a_rest() { return Leeway { shrink: 0, grow: 0 } }
-  Leeway { shrink: stretch.spare, grow: side.spare_count() }
+fn leeway(stretch: Stretch, side: LongHolds) -> Leeway {
+  if stretch.size() == 0 or not side.can_take() { return Leeway { shrink: 0, grow: 0 } }
+  Leeway { shrink: stretch.spare, grow: side.can_give }
 }
 
 spec fn Leeway.allows(self, change: Int) -> Bool { -@shrink <= change <= @grow }

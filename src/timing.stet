@@ -1,6 +1,6 @@
 // Decides how many times each frame appears in a retimed sheet. Only whole frames are repeated or
 // dropped, so the layers and the speech can't slip against each other.
-import ./holds
+import ./holds { LongHolds }
 import ./proofs/chains {
   a_cut_loses_nothing, chains_agree, cutting_costs_nothing, is_chain, is_within_reach, left_by,
   stays_inside,
@@ -126,11 +126,13 @@ pub fn plan(frames: [Frame], layer_count: Size, request: Request) -> List<Int> {
   size = request.end - request.start
   if request.length >= size {
     extra = request.length - size
-    if request.holds_first
-        and holds.frame_to_repeat(frames, request.start, request.end) is some(repeated) {
-      var copies = List.filled(frames.size, 1)
-      copies[repeated] += extra
-      return copies
+    if request.holds_first {
+      long_holds = LongHolds(frames, request.start, request.end, edge: request.end)
+      if long_holds.can_take() {
+        var copies = List.filled(frames.size, 1)
+        long_holds.resize(extra, edit copies)
+        return copies
+      }
     }
 
     return lengthen(is_free, extra)
@@ -177,8 +179,10 @@ fn shorten_holds_first(frames: [Frame], layer_count: Size, request: Request) -> 
   }
 
   surplus = request.end - request.start - request.length
-  cut = holds.cut(frames, request.start, request.end, surplus)
-  given = frames.size - cut.sum()
+  long_holds = LongHolds(frames, request.start, request.end, edge: request.end)
+  given = min(surplus, long_holds.can_give)
+  var cut = List.filled(frames.size, 1)
+  long_holds.resize(-given, edit cut)
   prove every column in 0..=layer_count + 1 { keeps_every_exposure(frames, cut, column) } by {
     a_cut_loses_nothing(frames, request.start, request.end, cut, column)
   }
