@@ -123,7 +123,7 @@ pub fn plan(frames: [Frame], layer_count: Size, request: Request) -> Plan {
   if not (least <= request.length <= greatest) { fail Refusal.out_of_range(least, greatest) }
 
   // The passage gains `early` frames from the side before it, and `late` from the side after.
-  change = request.length - (request.end - request.start)
+  change = request.change()
   early = passage.early_share(change)
   late = change - early
 

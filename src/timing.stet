@@ -2,8 +2,7 @@
 // dropped, so the layers and the speech can't slip against each other.
 import ./holds { LongHolds }
 import ./proofs/chains {
-  a_cut_loses_nothing, chains_agree, cutting_costs_nothing, is_chain, is_within_reach, left_by,
-  stays_inside,
+  chains_agree, cutting_costs_nothing, is_chain, is_within_reach, left_by, stays_inside,
 }
 import ./proofs/copies as lemmas { copied }
 import ./proofs/order {
@@ -11,6 +10,7 @@ import ./proofs/order {
   order_of,
 }
 import ./proofs/shortest { is_last_chance, keeps_only_last_chances, no_plan_drops_more }
+import ./proofs/trades
 import ./sheet { Frame, has_layers }
 import ./spread { spread }
 
@@ -21,6 +21,9 @@ pub data Request {
   length: Size,
   holds_first: Bool = false,  // whether the long holds make as much of the change as they can
 } where start < end and length >= 1
+
+// How many frames the passage gains, or loses if that's negative.
+pub fn Request.change(self) -> Int { @length - (@end - @start) }
 
 pub type Refusal = past_the_end | all_spoken | too_short(shortest: Int)
 
@@ -122,79 +125,81 @@ pub fn plan(frames: [Frame], layer_count: Size, request: Request) -> List<Int> {
   }
 
   if request.end > frames.size { fail Refusal.past_the_end }
-  is_free = free_frames(frames, request.start, request.end)
-  size = request.end - request.start
-  if request.length >= size {
-    extra = request.length - size
-    if request.holds_first {
-      long_holds = LongHolds(frames, request.start, request.end, edge: request.end)
-      if long_holds.can_take() {
-        var copies = List.filled(frames.size, 1)
-        long_holds.resize(extra, edit copies)
-        return copies
-      }
-    }
-
-    return lengthen(is_free, extra)
+  if request.holds_first {
+    plan_holds_first(frames, layer_count, request)
+  } else {
+    plan_evenly(frames, layer_count, request)
   }
-
-  // The holds are the frames that can go without losing a picture. Plain repeats go first.
-  surplus = size - request.length
-  is_hold = spare_frames(frames, layer_count + 1, is_free)
-  proof no_plan_is_shorter(
-    frames,
-    layer_count + 1,
-    request,
-    is_free,
-    is_hold,
-    size - is_hold.count(hold => hold),
-  )
-  if surplus <= is_hold.count(hold => hold) and not request.holds_first {
-    is_repeat =
-      List.filled_by(frames.size, at => at + 1 < request.end and frames[at] == frames[at + 1])
-    return shorten(is_hold, is_repeat, surplus)
-  }
-
-  // Some pictures have to go too, as when two layers on twos change on alternate frames.
-  is_spare = spare_frames(frames, layer_count, is_free)
-  shortest = size - is_spare.count(spare => spare)
-  proof no_plan_is_shorter(frames, layer_count, request, is_free, is_spare, shortest)
-  if request.length < shortest { fail Refusal.too_short(shortest) }
-  if request.holds_first { return shorten_holds_first(frames, layer_count, request) }
-  shorten(favor_pictures(frames, layer_count, is_hold, is_spare), is_hold, surplus)
 }
 
-// The long holds give what they can, and what's left of the passage is then shortened as usual.
-fn shorten_holds_first(frames: [Frame], layer_count: Size, request: Request) -> List<Int> {
+// Spreads the change along the passage's silent frames.
+fn plan_evenly(frames: [Frame], layer_count: Size, request: Request) -> List<Int> {
   proved require has_layers(frames, layer_count), request.end <= frames.size
-  proved require request.length < request.end - request.start,
+
+  if request.change() < 0 { return shorten(frames, layer_count, request) }
+  lengthen(free_frames(frames, request.start, request.end), request.change())
+}
+
+// The long holds make as much of the change as they can, and the remainder is spread evenly.
+fn plan_holds_first(frames: [Frame], layer_count: Size, request: Request) -> List<Int> {
+  proved require has_layers(frames, layer_count), request.end <= frames.size
+
+  long_holds = LongHolds(frames, request.start, request.end, edge: request.end)
+  if long_holds.all.is_empty() { return plan_evenly(frames, layer_count, request) }
+  if request.change() >= -long_holds.can_give {
+    return resized(frames, long_holds, request.change())
+  }
+
+  // They can't give it all. A refusal is decided before they're cut, as it is without the option.
+  spare = spare_count(frames, layer_count, request.start, request.end)
+  shortest = request.end - request.start - spare
+  if request.length < shortest { fail Refusal.too_short(shortest) }
+  shorten_after(resized(frames, long_holds, -long_holds.can_give), frames, layer_count, request)
+}
+
+// The plan in which only the long holds change.
+fn resized(frames: [Frame], long_holds: LongHolds, change: Int) -> List<Int> {
+  proved require long_holds.are_in(frames), long_holds.can_take(), change >= -long_holds.can_give
+
+  claim result.size == frames.size and result.sum() == frames.size + change
+  claim every at, count in result {
+    count == 1
+      or (count >= 0 and holds.is_late_in_a_hold(frames, long_holds.start, long_holds.end, at))
+  }
+
+  claim change > 0 or holds.is_a_cut(frames, long_holds.start, long_holds.end, result)
+  claim every column: Int { keeps_every_exposure(frames, result, column) }
+
+  var copies = List.filled(frames.size, 1)
+  long_holds.resize(change, edit copies)
+  prove every column: Int { keeps_every_exposure(frames, copies, column) } by {
+    trades.repeats_can_go(frames, column, List.filled(frames.size, 1), copies, frames.size)
+  }
+
+  copies
+}
+
+// Makes a cut that isn't enough, and then shortens what it leaves of the passage.
+fn shorten_after(cut: [Int], frames: [Frame], layer_count: Size, request: Request) -> List<Int> {
+  proved require has_layers(frames, layer_count),
+    holds.is_a_cut(frames, request.start, request.end, cut)
+  proved require request.length < passage_length(request, cut),
     is_within_reach(frames, layer_count, request)
 
   claim result.size == frames.size and passage_length(request, result) == request.length
   claim stays_inside(frames, request.start, request.end, result)
-  claim spares_the_action(frames, request, result)
   claim every column in 0..=layer_count { keeps_every_exposure(frames, result, column) }
   claim if is_within_reach(frames, layer_count + 1, request) {
     keeps_every_exposure(frames, result, layer_count + 1)
   }
 
-  surplus = request.end - request.start - request.length
-  long_holds = LongHolds(frames, request.start, request.end, edge: request.end)
-  given = min(surplus, long_holds.can_give)
-  var cut = List.filled(frames.size, 1)
-  long_holds.resize(-given, edit cut)
-  prove every column in 0..=layer_count + 1 { keeps_every_exposure(frames, cut, column) } by {
-    a_cut_loses_nothing(frames, request.start, request.end, cut, column)
-  }
-
-  if given == surplus { return cut }
-
-  remainder = Request { start: request.start, end: request.end - given, length: request.length }
+  left = apply(frames, cut)
   proof lemmas.size_is_the_sum(frames, cut, cut.size)
   proof lemmas.no_frame_is_invented(frames, cut, cut.size)
+  remainder = Request { ..request, end: request.end - (frames.size - left.size) }
   proof cutting_costs_nothing(frames, layer_count, request, cut, remainder)
   proof cutting_costs_nothing(frames, layer_count + 1, request, cut, remainder)
-  second = plan(apply(frames, cut), layer_count, remainder) catch _ {
+  second = shorten(left, layer_count, remainder) catch _ {
     // So the option adds no refusal, and no panic in the place of one.
     prove false
     panic("cutting long holds leaves the passage's shortest length as it was")
@@ -266,8 +271,41 @@ fn lengthen(is_free: [Bool], extra: Size) -> List<Int> {
   spread(extra, is_free).map(share => 1 + share)
 }
 
+// Drops frames evenly, and loses a picture only if it has to.
+fn shorten(frames: [Frame], layer_count: Size, request: Request) -> List<Int> {
+  proved require has_layers(frames, layer_count), request.end <= frames.size, request.change() < 0
+
+  size = request.end - request.start
+  surplus = size - request.length
+  is_free = free_frames(frames, request.start, request.end)
+
+  // The harmless frames can all go without losing a picture. Plain repeats go first.
+  is_harmless = spare_frames(frames, layer_count + 1, is_free)
+  harmless_count = is_harmless.count(harmless => harmless)
+  proof no_plan_is_shorter(
+    frames,
+    layer_count + 1,
+    request,
+    is_free,
+    is_harmless,
+    size - harmless_count,
+  )
+  if surplus <= harmless_count {
+    is_repeat =
+      List.filled_by(frames.size, at => at + 1 < request.end and frames[at] == frames[at + 1])
+    return drop_evenly(is_harmless, is_repeat, surplus)
+  }
+
+  // Some pictures have to go too, as when two layers on twos change on alternate frames.
+  is_spare = spare_frames(frames, layer_count, is_free)
+  shortest = size - is_spare.count(spare => spare)
+  proof no_plan_is_shorter(frames, layer_count, request, is_free, is_spare, shortest)
+  if request.length < shortest { fail Refusal.too_short(shortest) }
+  drop_evenly(favor_pictures(frames, layer_count, is_harmless, is_spare), is_harmless, surplus)
+}
+
 // Drops `surplus` spare frames, and uses up those that go first before it takes any other.
-fn shorten(is_spare: [Bool], goes_first: [Bool], surplus: Size) -> List<Int> {
+fn drop_evenly(is_spare: [Bool], goes_first: [Bool], surplus: Size) -> List<Int> {
   require goes_first.size == is_spare.size, surplus <= is_spare.count(spare => spare)
 
   claim result.size == is_spare.size and result.sum() == is_spare.size - surplus
@@ -323,29 +361,29 @@ fn spare_frames(frames: [Frame], last_column: Size, is_free: [Bool]) -> List<Boo
 }
 
 // `spare_frames` may leave a pause with only its last frame, though the speech goes on to show that
-// picture. This spares such a hold, and in its place keeps the last frame before it that isn't one.
+// picture. This spares that harmless frame, and in its place keeps the last one above that isn't.
 fn favor_pictures(
   frames: [Frame],
   layer_count: Size,
-  is_hold: [Bool],
+  is_harmless: [Bool],
   take is_spare: List<Bool>,
 ) -> List<Bool> {
-  proved require is_hold.size == frames.size, is_spare.size == frames.size
+  proved require is_harmless.size == frames.size, is_spare.size == frames.size
   proved require every column in 0..=layer_count {
-    spares_no_exposure(frames, is_hold, column, frames.size)
+    spares_no_exposure(frames, is_harmless, column, frames.size)
       and spares_no_exposure(frames, is_spare, column, frames.size)
   }
 
   claim result.size == frames.size
     and result.count(spare => spare) == (old is_spare).count(spare => spare)
-  claim every at, spare in result { not spare or is_hold[at] or (old is_spare)[at] }
+  claim every at, spare in result { not spare or is_harmless[at] or (old is_spare)[at] }
   claim every column in 0..=layer_count { spares_no_exposure(frames, result, column, frames.size) }
 
   var last_picture = -1
   for at in 0..frames.size - 1 {
-    invariant -1 <= last_picture < at and every i in last_picture + 1..at { is_hold[i] }
+    invariant -1 <= last_picture < at and every i in last_picture + 1..at { is_harmless[i] }
 
-    if not is_hold[at] {
+    if not is_harmless[at] {
       last_picture = at
     } else if not is_spare[at] and not is_spare[at + 1] {
       is_spare.swap(last_picture, at)

@@ -15,14 +15,6 @@ pub spec fn stays_inside(frames: [Frame], start: Int, end: Int, copies: [Int]) -
   }
 }
 
-// A cut drops only frames that repeat the one above, so every column keeps its exposures.
-pub proof fn a_cut_loses_nothing(frames: [Frame], start: Int, end: Int, cut: [Int], column: Int) {
-  require is_a_cut(frames, start, end, cut)
-  claim keeps_every_exposure(frames, cut, column)
-
-  repeats_can_go(frames, column, cut.map(_ => 1), cut, frames.size)
-}
-
 // The counts in `copies` of those of the first `n` frames that `cut` leaves.
 pub spec fn left_by(cut: [Int], copies: [Int], n: Int) -> [Int] {
   if n <= 0 or n > cut.size or n > copies.size { return [] }
@@ -132,7 +124,7 @@ pub proof fn chains_agree(
   prove every column in 0..=last_column {
     keeps_every_exposure(frames, copies, column) == keeps_every_exposure(left, second, column)
   } by {
-    a_cut_loses_nothing(frames, start, end, cut, column)
+    repeats_can_go(frames, column, cut.map(_ => 1), cut, frames.size)
     order_is_kept(frames, cut, column)
     if keeps_every_exposure(frames, copies, column) {
       order_is_kept(frames, copies, column)
