@@ -18,7 +18,7 @@ pub fn retime(sheet: Sheet, request: Request) -> Sheet {
   // Each layer shows the same drawings in the same order, so none has lost all of its frames. The
   // last column is the speech, so no pause is lost either, and none is put inside a sound.
   claim if succeeds {
-    every column in 0..=sheet.layers.size {
+    every column in 0..=sheet.speech_column() {
       order_of(result.frames, column) == order_of(sheet.frames, column)
     }
   }
@@ -35,7 +35,7 @@ pub fn retime(sheet: Sheet, request: Request) -> Sheet {
   // of the animator's turns.
   claim if succeeds {
     any copies: [Int] {
-      is_valid_plan(sheet.frames, sheet.layers.size, request, copies)
+      is_valid_plan(sheet.frames, sheet.speech_column(), request, copies)
         and passage_length(request, copies) == request.length
         and result.frames == copied(sheet.frames, copies, copies.size)
         and timing.spares_the_action(sheet.frames, request, copies)
@@ -53,7 +53,7 @@ pub fn retime(sheet: Sheet, request: Request) -> Sheet {
   // No picture is lost if the request can be met without losing one.
   claim if succeeds {
     every copies: [Int] {
-      if is_valid_plan(sheet.frames, sheet.layers.size, request, copies)
+      if is_valid_plan(sheet.frames, sheet.speech_column(), request, copies)
           and passage_length(request, copies) == request.length
           and pictures_of(copied(sheet.frames, copies, copies.size)) == pictures_of(sheet.frames) {
         pictures_of(result.frames) == pictures_of(sheet.frames)
@@ -76,14 +76,14 @@ pub fn retime(sheet: Sheet, request: Request) -> Sheet {
   // A passage that's on the sheet is refused only if no plan that keeps the rules has that length.
   claim if fails and request.end <= sheet.frames.size {
     not any copies: [Int] {
-      is_valid_plan(sheet.frames, sheet.layers.size, request, copies)
+      is_valid_plan(sheet.frames, sheet.speech_column(), request, copies)
         and passage_length(request, copies) == request.length
     }
   }
 
   // The length that a refusal offers is the least that any such plan has.
   claim if fails Refusal.too_short(shortest) {
-    timing.is_shortest(sheet.frames, sheet.layers.size, request, shortest)
+    timing.is_shortest(sheet.frames, sheet.speech_column(), request, shortest)
   }
 
   // Whether it's refused, and why, depends only on the passage and the length. So --holds-first
@@ -96,7 +96,10 @@ pub fn retime(sheet: Sheet, request: Request) -> Sheet {
   }
 
   claim if timing.spare_count(
-    sheet.frames, sheet.layers.size, request.start, request.end,
+    sheet.frames,
+    sheet.speech_column(),
+    request.start,
+    request.end,
   ) returns spare {
     (fails Refusal.too_short(_))
         == (request.end <= sheet.frames.size and request.length < size - spare)
@@ -112,14 +115,14 @@ pub fn retime(sheet: Sheet, request: Request) -> Sheet {
   proof lemmas.earlier_frames_come_first(sheet.frames, copies, request.start, copies.size)
   proof lemmas.no_frame_is_invented(sheet.frames, copies, copies.size)
   proof lemmas.speech_is_kept(sheet.frames, copies, copies.size)
-  prove every column in 0..=sheet.layers.size {
+  prove every column in 0..=sheet.speech_column() {
     order_of(frames, column) == order_of(sheet.frames, column)
   } by {
     order_is_kept(sheet.frames, copies, column)
   }
 
   prove every other: [Int] {
-    if is_valid_plan(sheet.frames, sheet.layers.size, request, other)
+    if is_valid_plan(sheet.frames, sheet.speech_column(), request, other)
         and passage_length(request, other) == request.length
         and pictures_of(copied(sheet.frames, other, other.size)) == pictures_of(sheet.frames) {
       pictures_of(frames) == pictures_of(sheet.frames)
@@ -129,8 +132,8 @@ pub fn retime(sheet: Sheet, request: Request) -> Sheet {
     pictures_are_a_column(copied(sheet.frames, other, other.size), sheet.layers.size)
     pictures_are_a_column(sheet.frames, sheet.layers.size)
     pictures_are_a_column(frames, sheet.layers.size)
-    prove is_valid_plan(sheet.frames, sheet.layers.size + 1, request, other)
-    order_is_kept(sheet.frames, copies, sheet.layers.size + 1)
+    prove is_valid_plan(sheet.frames, sheet.picture_column(), request, other)
+    order_is_kept(sheet.frames, copies, sheet.picture_column())
   }
 
   revised
@@ -150,7 +153,7 @@ pub fn retime_in_sync(sheet: Sheet, request: Request) -> Revision {
 
   // Each layer shows the same drawings in the same order, so none has lost all of its frames.
   claim if succeeds {
-    every column in 0..=sheet.layers.size {
+    every column in 0..=sheet.speech_column() {
       order_of(result.sheet.frames, column) == order_of(sheet.frames, column)
     }
   }
@@ -188,7 +191,7 @@ pub fn retime_in_sync(sheet: Sheet, request: Request) -> Revision {
   plan = sync.plan(sheet.frames, sheet.layers.size, request)
   proof lemmas.size_is_the_sum(sheet.frames, plan.copies, plan.copies.size)
   proof no_sound_moves(sheet.frames, plan.copies, plan.copies.size)
-  prove every column in 0..=sheet.layers.size {
+  prove every column in 0..=sheet.speech_column() {
     order_of(copied(sheet.frames, plan.copies, plan.copies.size), column)
       == order_of(sheet.frames, column)
   } by {

@@ -1,4 +1,5 @@
 // An exposure sheet with its shorthand expanded, so that each frame says all that it shows.
+import ./columns { picture_column, speech_column }
 
 // A drawing's name, or none where a layer is empty.
 pub type Drawing = Text?
@@ -15,13 +16,11 @@ pub spec fn has_layers(frames: [Frame], layer_count: Int) -> Bool {
   every frame in frames { frame.stack.size == layer_count }
 }
 
-// The layers are the first columns, and the speech is the one after them. After that comes the
-// picture, which is what all the layers show together.
 pub fn Frame.matches(self, other: Frame, column: Size) -> Bool {
   require @stack.size == other.stack.size
 
   if column < @stack.size { return @stack[column] == other.stack[column] }
-  if column == @stack.size { @sound == other.sound } else { @stack == other.stack }
+  if column == speech_column(@stack.size) { @sound == other.sound } else { @stack == other.stack }
 }
 
 // The `period` frames from `start` are in brackets, and they repeat until just before `end`.
@@ -37,6 +36,9 @@ pub data Note { row: Size, is_beside: Bool, text: Text }
 pub data Sheet { layers: List<Layer>, frames: List<Frame>, notes: List<Note> }
   where every frame in frames { frame.stack.size == layers.size }
     and every index, layer in layers { cycles_are_true(layer.cycles, frames, index) }
+
+pub fn Sheet.speech_column(self) -> Int { speech_column(@layers.size) }
+pub fn Sheet.picture_column(self) -> Int { picture_column(@layers.size) }
 
 // A cycle is written as colons, so one that didn't match its frames would change the drawings.
 fn cycles_are_true(cycles: [Cycle], frames: [Frame], layer: Int) -> Bool {

@@ -1,4 +1,5 @@
 // Plans a retiming that moves no sound, by trading frames between the passage and its rests.
+import ./columns { picture_column, speech_column }
 import ./holds { LongHolds, can_make, is_in_a_long_hold }
 import ./proofs/order { keeps_every_exposure }
 import ./proofs/trades { is_resized }
@@ -15,8 +16,8 @@ pub data Plan { copies: List<Int>, changes: List<Change> }
 data Stretch {
   start: Size,
   end: Size,
-  spare: Size,  // how many of them can be dropped
-  holds: Size,  // how many can go before a picture is lost
+  spare: Size,     // how many of them can be dropped
+  harmless: Size,  // how many can go before a picture is lost
 }
 
 // What can change in a passage. From its first spoken frame to its last, nothing does.
@@ -104,7 +105,9 @@ pub fn plan(frames: [Frame], layer_count: Size, request: Request) -> Plan {
   }
 
   claim if succeeds {
-    every column in 0..=layer_count { keeps_every_exposure(frames, result.copies, column) }
+    every column in 0..=speech_column(layer_count) {
+      keeps_every_exposure(frames, result.copies, column)
+    }
   }
 
   claim (fails Refusal.past_the_end) == (request.end > frames.size)
@@ -152,7 +155,9 @@ pub fn plan(frames: [Frame], layer_count: Size, request: Request) -> Plan {
       or (copies[at] >= 0 and inside[at - 1] == 1 and is_late_in_a_rest(frames, request, at))
   }
 
-  prove every column in 0..=layer_count { keeps_every_exposure(frames, copies, column) } by {
+  prove every column in 0..=speech_column(layer_count) {
+    keeps_every_exposure(frames, copies, column)
+  } by {
     trades.repeats_can_go(frames, column, inside, copies, frames.size)
   }
 
@@ -246,13 +251,13 @@ fn Stretch.new(frames: [Frame], layer_count: Size, start: Size, end: Size) -> St
 
   claim result.start == start and result.end == end and result.is_in(frames, layer_count)
 
-  if start == end { return Stretch { start, end, spare: 0, holds: 0 } }
+  if start == end { return Stretch { start, end, spare: 0, harmless: 0 } }
+
+  spare = timing.spare_count(frames, speech_column(layer_count), start, end)
+  harmless = timing.spare_count(frames, picture_column(layer_count), start, end)
 
   // It keeps a frame, even if all that it shows is also shown outside it.
-  spare = min(timing.spare_count(frames, layer_count, start, end), end - start - 1)
-
-  // The pictures are the column after the speech.
-  Stretch { start, end, spare, holds: timing.spare_count(frames, layer_count + 1, start, end) }
+  Stretch { start, end, spare: min(spare, end - start - 1), harmless }
 }
 
 // Whether the stretch was found in these frames.
@@ -261,13 +266,13 @@ spec fn Stretch.is_in(self, frames: [Frame], layer_count: Size) -> Bool {
     and every at in @start..@end { frames[at].sound is none }
     and (@spare == 0
       or (@spare < @end - @start
-        and @spare <= timing.spare_count(frames, layer_count, @start, @end)))
+        and @spare <= timing.spare_count(frames, speech_column(layer_count), @start, @end)))
 }
 
 fn Stretch.size(self) -> Size { @end - @start }
 
-// Once its holds are used up, each frame that goes is the last of a picture.
-fn Stretch.pictures_lost(self, change: Int) -> Int { max(-change - @holds, 0) }
+// Once its harmless frames are used up, each frame that goes is the last of a picture.
+fn Stretch.pictures_lost(self, change: Int) -> Int { max(-change - @harmless, 0) }
 
 // Makes the stretch longer by `change` frames, or shorter if that's negative.
 fn Stretch.resize(
@@ -281,12 +286,16 @@ fn Stretch.resize(
   proved require @is_in(frames, layer_count), change >= -@spare, change == 0 or @start < @end
   proved require copies.size == frames.size, has_layers(frames, layer_count)
   proved require every at, count in copies { count == 1 or at < @start - 1 or at > @end }
-  proved require every column in 0..=layer_count { keeps_every_exposure(frames, copies, column) }
+  proved require every column in 0..=speech_column(layer_count) {
+    keeps_every_exposure(frames, copies, column)
+  }
 
   claim is_resized(old copies, copies, @start, @end, change)
   claim every at in @start..@end { copies[at] >= 0 }
   claim if holds_first { uses_its_holds(frames, @start, @end, change, copies) }
-  claim every column in 0..=layer_count { keeps_every_exposure(frames, copies, column) }
+  claim every column in 0..=speech_column(layer_count) {
+    keeps_every_exposure(frames, copies, column)
+  }
 
   if change == 0 { return }
 
@@ -301,7 +310,9 @@ fn Stretch.resize(
 
   copies[@start..@end].copy_from(alone[@start..@end])
   proof trades.later_frames_move(old copies, copies, @start, @end, change)
-  prove every column in 0..=layer_count { keeps_every_exposure(frames, copies, column) } by {
+  prove every column in 0..=speech_column(layer_count) {
+    keeps_every_exposure(frames, copies, column)
+  } by {
     trades.splicing_loses_no_exposure(frames, column, old copies, alone, copies, @start, @end)
   }
 }

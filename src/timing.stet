@@ -1,5 +1,6 @@
 // Decides how many times each frame appears in a retimed sheet. Only whole frames are repeated or
 // dropped, so the layers and the speech can't slip against each other.
+import ./columns { picture_column, speech_column }
 import ./holds { LongHolds }
 import ./proofs/chains {
   chains_agree, cutting_costs_nothing, is_chain, is_within_reach, left_by, stays_inside,
@@ -93,15 +94,15 @@ pub fn plan(frames: [Frame], layer_count: Size, request: Request) -> List<Int> {
   }
 
   claim if succeeds {
-    every column in 0..=layer_count { keeps_every_exposure(frames, result, column) }
+    every column in 0..=speech_column(layer_count) { keeps_every_exposure(frames, result, column) }
   }
 
-  // The pictures are the column after the speech. They're all kept if any plan could keep them.
+  // The pictures are all kept if any plan could keep them.
   claim if succeeds {
     every copies: [Int] {
-      if is_valid_plan(frames, layer_count + 1, request, copies)
+      if is_valid_plan(frames, picture_column(layer_count), request, copies)
           and passage_length(request, copies) <= request.length {
-        keeps_every_exposure(frames, result, layer_count + 1)
+        keeps_every_exposure(frames, result, picture_column(layer_count))
       }
     }
   }
@@ -116,12 +117,14 @@ pub fn plan(frames: [Frame], layer_count: Size, request: Request) -> List<Int> {
   }
 
   claim if fails Refusal.too_short(shortest) {
-    request.length < shortest and is_shortest(frames, layer_count, request, shortest)
+    request.length < shortest and is_shortest(frames, speech_column(layer_count), request, shortest)
   }
 
   claim if fails Refusal.too_short(shortest) {
     shortest
-      == request.end - request.start - spare_count(frames, layer_count, request.start, request.end)
+      == request.end
+        - request.start
+        - spare_count(frames, speech_column(layer_count), request.start, request.end)
   }
 
   if request.end > frames.size { fail Refusal.past_the_end }
@@ -151,7 +154,7 @@ fn plan_holds_first(frames: [Frame], layer_count: Size, request: Request) -> Lis
   }
 
   // They can't give it all. A refusal is decided before they're cut, as it is without the option.
-  spare = spare_count(frames, layer_count, request.start, request.end)
+  spare = spare_count(frames, speech_column(layer_count), request.start, request.end)
   shortest = request.end - request.start - spare
   if request.length < shortest { fail Refusal.too_short(shortest) }
   shorten_after(resized(frames, long_holds, -long_holds.can_give), frames, layer_count, request)
@@ -184,21 +187,24 @@ fn shorten_after(cut: [Int], frames: [Frame], layer_count: Size, request: Reques
   proved require has_layers(frames, layer_count),
     holds.is_a_cut(frames, request.start, request.end, cut)
   proved require request.length < passage_length(request, cut),
-    is_within_reach(frames, layer_count, request)
+    is_within_reach(frames, speech_column(layer_count), request)
 
   claim result.size == frames.size and passage_length(request, result) == request.length
   claim stays_inside(frames, request.start, request.end, result)
-  claim every column in 0..=layer_count { keeps_every_exposure(frames, result, column) }
-  claim if is_within_reach(frames, layer_count + 1, request) {
-    keeps_every_exposure(frames, result, layer_count + 1)
+  claim every column in 0..=speech_column(layer_count) {
+    keeps_every_exposure(frames, result, column)
+  }
+
+  claim if is_within_reach(frames, picture_column(layer_count), request) {
+    keeps_every_exposure(frames, result, picture_column(layer_count))
   }
 
   left = apply(frames, cut)
   proof lemmas.size_is_the_sum(frames, cut, cut.size)
   proof lemmas.no_frame_is_invented(frames, cut, cut.size)
   remainder = Request { ..request, end: request.end - (frames.size - left.size) }
-  proof cutting_costs_nothing(frames, layer_count, request, cut, remainder)
-  proof cutting_costs_nothing(frames, layer_count + 1, request, cut, remainder)
+  proof cutting_costs_nothing(frames, speech_column(layer_count), request, cut, remainder)
+  proof cutting_costs_nothing(frames, picture_column(layer_count), request, cut, remainder)
   second = shorten(left, layer_count, remainder) catch _ {
     // So the option adds no refusal, and no panic in the place of one.
     prove false
@@ -206,7 +212,15 @@ fn shorten_after(cut: [Int], frames: [Frame], layer_count: Size, request: Reques
   }
 
   copies = chain(cut, second)
-  proof chains_agree(frames, layer_count + 1, request.start, request.end, cut, second, copies)
+  proof chains_agree(
+    frames,
+    picture_column(layer_count),
+    request.start,
+    request.end,
+    cut,
+    second,
+    copies,
+  )
   copies
 }
 
@@ -280,11 +294,11 @@ fn shorten(frames: [Frame], layer_count: Size, request: Request) -> List<Int> {
   is_free = free_frames(frames, request.start, request.end)
 
   // The harmless frames can all go without losing a picture. Plain repeats go first.
-  is_harmless = spare_frames(frames, layer_count + 1, is_free)
+  is_harmless = spare_frames(frames, picture_column(layer_count), is_free)
   harmless_count = is_harmless.count(harmless => harmless)
   proof no_plan_is_shorter(
     frames,
-    layer_count + 1,
+    picture_column(layer_count),
     request,
     is_free,
     is_harmless,
@@ -297,9 +311,9 @@ fn shorten(frames: [Frame], layer_count: Size, request: Request) -> List<Int> {
   }
 
   // Some pictures have to go too, as when two layers on twos change on alternate frames.
-  is_spare = spare_frames(frames, layer_count, is_free)
+  is_spare = spare_frames(frames, speech_column(layer_count), is_free)
   shortest = size - is_spare.count(spare => spare)
-  proof no_plan_is_shorter(frames, layer_count, request, is_free, is_spare, shortest)
+  proof no_plan_is_shorter(frames, speech_column(layer_count), request, is_free, is_spare, shortest)
   if request.length < shortest { fail Refusal.too_short(shortest) }
   drop_evenly(favor_pictures(frames, layer_count, is_harmless, is_spare), is_harmless, surplus)
 }
@@ -369,7 +383,7 @@ fn favor_pictures(
   take is_spare: List<Bool>,
 ) -> List<Bool> {
   proved require is_harmless.size == frames.size, is_spare.size == frames.size
-  proved require every column in 0..=layer_count {
+  proved require every column in 0..=speech_column(layer_count) {
     spares_no_exposure(frames, is_harmless, column, frames.size)
       and spares_no_exposure(frames, is_spare, column, frames.size)
   }
@@ -377,7 +391,9 @@ fn favor_pictures(
   claim result.size == frames.size
     and result.count(spare => spare) == (old is_spare).count(spare => spare)
   claim every at, spare in result { not spare or is_harmless[at] or (old is_spare)[at] }
-  claim every column in 0..=layer_count { spares_no_exposure(frames, result, column, frames.size) }
+  claim every column in 0..=speech_column(layer_count) {
+    spares_no_exposure(frames, result, column, frames.size)
+  }
 
   var last_picture = -1
   for at in 0..frames.size - 1 {

@@ -188,7 +188,7 @@ test "a request is met within the rules, or refused because nothing could meet i
   for start in 0..frames.size {
     for end in start + 1..=frames.size {
       shortest = shortest_by_search(frames, start, end)
-      expect spare_count(frames, sheet.layers.size, start, end) == end - start - shortest
+      expect spare_count(frames, sheet.speech_column(), start, end) == end - start - shortest
       is_all_spoken = frames[start..end].all(frame => frame.sound is not none)
       for length in 1..=end - start + 3 {
         request = Request { start, end, length }

@@ -1,5 +1,6 @@
 // What it means for a column to keep its order, and why a plan that loses no exposure keeps it.
-import ../sheet { Frame }
+import ../columns { picture_column }
+import ../sheet { Frame, has_layers }
 import ./copies { copied, run_of }
 
 // The layers are the first columns, then the speech, and then the whole picture.
@@ -16,9 +17,9 @@ pub spec fn order_of(frames: [Frame], column: Int) -> [[Text?]] {
 // The pictures that are shown in turn. A picture is what all the layers show together.
 pub spec fn pictures_of(frames: [Frame]) -> [[Text?]] { frames.map(frame => frame.stack).deduped() }
 
-pub proof fn pictures_are_a_column(frames: [Frame], layer_count: Int) {
-  require every frame in frames { frame.stack.size == layer_count }
-  claim order_of(frames, layer_count + 1) == pictures_of(frames)
+pub proof fn pictures_are_a_column(frames: [Frame], layer_count: Size) {
+  require has_layers(frames, layer_count)
+  claim order_of(frames, picture_column(layer_count)) == pictures_of(frames)
 }
 
 pub spec fn changes_after(frames: [Frame], column: Int, at: Int) -> Bool {
