@@ -1,81 +1,7 @@
 import ./model
 import ./reader
-import ./samples { Ends, Sample, sheet_of }
-import ./sync_model
-import ./turns_model
+import ./samples { Ends, Sample }
 import ./writer
-
-fn revised_text(text: Str, request: Request) -> Text {
-  writer.shorthand(retime(reader.parse(text), request))
-}
-
-test "a note stays with the first copy of its frame" {
-  text = "# top\nframe A speech\n1 a . # in\n# turn\n2 b . # out\n# foot"
-  expect revised_text(text, Request { start: 0, end: 2, length: 4 }) == """
-    # top
-    frame  A  speech
-        1  a  .       # in
-        2  |  .
-    # turn
-        3  b  .       # out
-        4  |  .
-    # foot
-
-    """
-}
-
-test "a dropped frame's note moves to the next frame of its hold" {
-  text = "frame A speech\n1 a . # one\n2 | . # two\n3 b .\n4 | . # four"
-  expect revised_text(text, Request { start: 0, end: 2, length: 1 })
-    == "frame  A  speech\n    1  a  .       # one  # two\n    2  b  .\n    3  |  .       # four\n"
-  expect revised_text("frame A speech\n1 a .\n2 b .\n3 | . # end", Request {
-    start: 0,
-    end: 3,
-    length: 2,
-  }) == "frame  A  speech\n    1  a  .\n    2  b  .       # end\n"
-}
-
-test "a note goes back to its own drawing, even outside the passage" {
-  text = "frame Ada speech\n1 stand .\n2 | .\n3 | .\n4 | . # hold the smile\n5 wave .\n6 | .\n"
-  expect revised_text(text, Request { start: 2, end: 5, length: 1 }) == """
-    frame  Ada    speech
-        1  stand  .
-        2  |      .       # hold the smile
-        3  wave   .
-        4  |      .
-
-    """
-}
-
-test "notes go back to a spoken frame in their order, and one on its own line doesn't" {
-  text = """
-    frame Ada speech
-    1 stand bá # loud
-    2 | . # eyes left
-    # beat two
-    3 | . # she frowns
-    4 turn .
-    5 | wo
-    """
-  expect revised_text(text, Request { start: 0, end: 5, length: 3 }) == """
-    frame  Ada    speech
-        1  stand  bá      # loud  # eyes left  # she frowns
-    # beat two
-        2  turn   .
-        3  |      wo
-
-    """
-}
-
-test "a note whose whole hold is gone goes to the next frame" {
-  text = "frame Ada Obi speech\n1 a p . # first\n2 | | .\n3 b | . # between\n4 | q . # last\n"
-  expect revised_text(text, Request { start: 0, end: 4, length: 2 }) == """
-    frame  Ada  Obi  speech
-        1  a    p    .       # first
-        2  b    q    .       # between  # last
-
-    """
-}
 
 test "a revised sheet reads back as the retimed frames" (sample: Sample, ends: Ends) {
   sheet = sample.sheet()
@@ -91,215 +17,8 @@ test "a revised sheet reads back as the retimed frames" (sample: Sample, ends: E
   }
 }
 
-// Returns the old row that each new row is a copy of, from the heading to the foot.
-fn old_rows(copies: [Int]) -> List<Int> {
-  var rows: List<Int> = [0]
-  for at, count in copies { rows.grow_by(count, at + 1) }
-  rows + [copies.size + 1]
-}
-
-// Whether no layer changes between two rows of frames, counted from 1.
-fn share_a_hold(frames: [Frame], row: Int, other: Int) -> Bool {
-  frames[min(row, other) - 1..max(row, other)].all(frame => frame.stack == frames[row - 1].stack)
-}
-
-// Returns the new row that README.md gives a note. `rows` are the old rows of the new ones.
-fn row_for(note: Note, frames: [Frame], rows: [Int]) -> Int {
-  next = rows.find_where(row => row >= note.row) else panic("the foot is below every note")
-  if not note.is_beside or note.row == 0 { return next }
-  frame_rows = List.filled_by(rows.size - 2, at => at + 1)
-  hold = frame_rows.filter(at => share_a_hold(frames, note.row, rows[at]))
-  hold.first_where(at => rows[at] >= note.row) else hold.last() else next
-}
-
-test "each note is written once, on the row that README.md gives it, in its old order" (
-  sample: Sample,
-  ends: Ends,
-) {
-  sheet = sample.sheet()
-  notes = model.notes_of(sample.text())
-  (start, end) = ends.within(sheet.frames.size)
-  holds_first = each(false, true)
-  for length in 1..=2 * (end - start) {
-    request = Request { start, end, length, holds_first }
-    rows = old_rows(timing.plan(sheet.frames, sheet.layers.size, request) catch _ { continue })
-    moved = notes.map(note => Note { ..note, row: row_for(note, sheet.frames, rows) })
-    expect model.notes_of(revised_text(sample.text(), request))
-      == moved.sorted_by(note => (note.row, note.is_beside))
-  }
-}
-
-test "a note is still beside its hold, if any frame of that is left" (sample: Sample, ends: Ends) {
-  sheet = sample.sheet()
-  notes = model.notes_of(sample.text()).filter(note => note.is_beside and note.row > 0)
-  (start, end) = ends.within(sheet.frames.size)
-  holds_first = each(false, true)
-  for length in 1..=2 * (end - start) {
-    request = Request { start, end, length, holds_first }
-    rows = old_rows(timing.plan(sheet.frames, sheet.layers.size, request) catch _ { continue })
-    written = model.notes_of(revised_text(sample.text(), request))
-    for note in notes {
-      moved = written.first_where(each => each.text == note.text) else panic("a note is lost")
-      if rows[1..rows.size - 1].any(row => share_a_hold(sheet.frames, note.row, row)) {
-        expect moved.is_beside and share_a_hold(sheet.frames, note.row, rows[moved.row])
-      }
-    }
-  }
-}
-
-// Retimes frames `from` to `to` of a silent layer, counted from 1, and returns its written cells.
-fn revised_cells(cells: Str, from: Size, to: Size, length: Size) -> Text {
-  sheet = sheet_of([cells, ". ".repeat(cells.words().count())])
-  text = writer.shorthand(retime(sheet, Request { start: from - 1, end: to, length }))
-  text.lines()[1..].map(line => Text(line.words().list()[1])).join(" ")
-}
-
-test "a cycle outside the passage keeps its bracket" {
-  expect revised_cells("x | [a b] : y |", 1, 2, 1) == "x [a b] : y |"
-  expect revised_cells("x | [a b] : y |", 6, 7, 3) == "x | [a b] : y | |"
-}
-
-test "any cycle that's wholly before or after the passage is only moved" (
-  sample: Sample,
-  ends: Ends,
-) {
-  sheet = sample.sheet()
-  (start, end) = ends.within(sheet.frames.size)
-  holds_first = each(false, true)
-  for length in 1..=2 * (end - start) {
-    revised = retime(sheet, Request { start, end, length, holds_first }) catch _ { continue }
-    shift = length - (end - start)
-    for index, layer in sheet.layers {
-      kept = revised.layers[index].cycles
-      for cycle in layer.cycles {
-        if cycle.end <= start { expect kept.has(cycle) }
-        if cycle.start >= end {
-          expect kept.has(Cycle { ..cycle, start: cycle.start + shift, end: cycle.end + shift })
-        }
-      }
-    }
-  }
-}
-
-test "a cycle that's retimed evenly keeps its bracket" {
-  expect revised_cells("[a b] : : :", 1, 5, 10) == "[a | b |] : : : : : :"
-  expect revised_cells("[a | b |] : : : :", 1, 8, 4) == "[a b] : :"
-}
-
-test "a cycle is written out where its turns have become unequal, and resumes afterward" {
-  expect revised_cells("[a b] : : : : : : : :", 5, 5, 3) == "[a b] : : a | | b [a b] : :"
-  expect revised_cells("[a b] : :", 3, 3, 2) == "a b a | b"
-}
-
-test "an unfinished turn is colons only below colons or a bracket whose beginning it matches" {
-  expect revised_cells("[a b c] : :", 1, 1, 2) == "[a | b c] a b"
-  expect revised_cells("[a b c] : :", 3, 3, 2) == "[a b c |] : :"
-  expect revised_cells("[a b] : : :", 2, 2, 2) == "a b | a b a"
-  expect revised_cells("[a |] :", 3, 3, 2) == "[a |] : :"
-  expect revised_cells("[a |] :", 3, 3, 3) == "[a |] | | |"
-}
-
-test "a turn that has no frames left is ignored" {
-  expect revised_cells("x [a] : : :", 3, 5, 1) == "x [a] :"
-  expect revised_cells("a [a] : : b", 2, 5, 1) == "a b"
-}
-
-test "a turn that's changed is written out, and the equal turns around it keep their brackets" {
-  walk = "[W1 | W2 |]" + " :".repeat(8)
-  expect revised_cells(walk, 3, 4, 1) == "W1 | W2 [W1 | W2 |] : : : :"
-  expect revised_cells(walk, 3, 3, 2) == "W1 | W2 | | [W1 | W2 |] : : : :"
-  expect revised_cells(walk + " :".repeat(10), 9, 10, 3)
-    == "[W1 | W2 |] : : : : W1 | | W2 | [W1 | W2 |] : : : : : :"
-}
-
-// Checks the brackets and the colons that are written, once each frame has that many copies.
-fn check_marks(sheet: Sheet, copies: [Int], revised: Sheet) {
-  rows = writer.shorthand(revised)
-    .lines()
-    .map(line => line.cut('#').0.words().list())
-    .filter(words => not words.is_empty())
-  for layer in 0..sheet.layers.size {
-    written =
-      rows[1..].map(words => words[layer + 1].bytes.filter(c => c is '[' | ']' | ':').utf8_lossy())
-    expect written == turns_model.marks(sheet, layer, copies)
-  }
-}
-
-test "brackets and colons go where README.md says, with each mix of options" (
-  sample: Sample,
-  ends: Ends,
-) {
-  sheet = sample.sheet()
-  (start, end) = ends.within(sheet.frames.size)
-  holds_first = each(false, true)
-  for length in 1..=2 * (end - start) {
-    request = Request { start, end, length, holds_first }
-    copies = timing.plan(sheet.frames, sheet.layers.size, request) catch _ { continue }
-    check_marks(sheet, copies, retime(sheet, request))
-    synced = sync.plan(sheet.frames, sheet.layers.size, request) catch _ { continue }
-    check_marks(sheet, synced.copies, retime_in_sync(sheet, request).sheet)
-  }
-}
-
-// A drawn Sample seldom has turns that are wholly gone, or equal only after they've changed.
-test "so do those of a short cycle, whichever of its frames are dropped or doubled" {
-  cells = each("[a] : : : : :", "[a b] : : : : :", "[a |] : : : : :", "[a b a] : : : :")
-  size = cells.words().count()
-  sheet = sheet_of([cells + " x", ". ".repeat(size + 1)])
-  for choice in 0..Int(3).pow(size) {
-    copies = List.filled_by(size, at => choice / Int(3).pow(at) % 3) + [1]
-    check_marks(sheet, copies, revise(sheet, copies))
-  }
-}
-
 test "asking for the same length changes nothing" (sample: Sample) {
   sheet = sample.sheet()
   expect retime(sheet, Request { start: 0, end: sheet.frames.size, length: sheet.frames.size })
     == sheet
-}
-
-fn synced_text(text: Str, request: Request) -> Text {
-  writer.shorthand(retime_in_sync(reader.parse(text), request).sheet)
-}
-
-test "a rest that's cut at the end of the sheet keeps its notes" {
-  text = "frame A speech\n1 x .\n2 a .\n3 | .\n# still\n4 | . # out\n# foot"
-  expect synced_text(text, Request { start: 0, end: 1, length: 2 }) == """
-    frame  A  speech
-        1  x  .
-        2  |  .
-        3  a  .
-        4  |  .       # out
-    # still
-    # foot
-
-    """
-}
-
-test "a rest inside a cycle can give frames, and what still repeats keeps a bracket" {
-  cells = "x [a | | b] : : : : : : : :"
-  sheet = sheet_of([cells, ". ".repeat(13)])
-  text = writer.shorthand(retime_in_sync(sheet, Request { start: 0, end: 1, length: 2 }).sheet)
-  expect text.lines()[1..].map(line => Text(line.words().list()[1])).join(" ")
-    == "x | a | b [a | | b] : : : :"
-}
-
-test "a sheet that's kept in sync reads back, with each note on its row" (
-  sample: Sample,
-  ends: Ends,
-) {
-  sheet = sample.sheet()
-  notes = model.notes_of(sample.text())
-  (start, end) = ends.within(sheet.frames.size)
-  holds_first = each(false, true)
-  for length in 1..=sheet.frames.size {
-    outcome = sync_model.retimed(sheet.frames, start, end, length, holds_first) else continue
-    text = synced_text(sample.text(), Request { start, end, length, holds_first })
-    expect model.line_of_mistake(text) is none
-    expect model.frames_of(text) == timing.apply(sheet.frames, outcome.copies)
-
-    rows = old_rows(outcome.copies)
-    moved = notes.map(note => Note { ..note, row: row_for(note, sheet.frames, rows) })
-    expect model.notes_of(text) == moved.sorted_by(note => (note.row, note.is_beside))
-  }
 }

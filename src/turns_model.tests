@@ -1,5 +1,5 @@
 // A slow, plain version of the rules for a retimed cycle's brackets, written from README.md. It
-// lists each turn's drawings and compares the lists, and shares no code with retime.
+// lists each turn's drawings and compares the lists, and shares no code with brackets.
 import ./sheet { Cycle, Drawing, Sheet }
 
 type Writing = bracketed | colons | written_out
