@@ -58,47 +58,76 @@ data Bracket { start: Size, line_number: Int }
 // A layer as far as it has been read.
 data Column { layer: Layer, open: Bracket? = none }
 
+// A sheet as far as it has been read. It has no columns until its heading has been.
+data Draft {
+  columns: List<Column> = [],
+  is_tabbed: Bool = false,  // whether every gap in the heading has a tab
+  frames: List<Frame> = [],
+  notes: List<Note> = [],
+}
+
+// `written` is all that comes before the note, and `words` are its words.
+data Line { number: Int, written: Str, words: List<Str>, note: Str }
+
 pub fn parse(contents: [u8]) -> Sheet {
   lines = decode(contents).lines()
-  var columns = List<Column>(), frames = List<Frame>(), notes = List<Note>()
-  var is_tabbed = false  // whether every gap in the heading has a tab
-  for index, line in lines {
+  var draft = Draft {}
+  for index, text in lines {
     line_number = index + 1
-    {
-      refuse_control_characters(line)
-      written = line.cut('#').0
-      words = unicode.words(written)
-      note = line[written.size..].trim_end()
-      if words.is_empty() or not note.is_empty() {
-        row = if columns.is_empty() { 0 } else { frames.size + 1 }
-        notes.push(Note { row, is_beside: not words.is_empty(), text: note })
-      }
-
-      if words.is_empty() { continue }
-      if columns.is_empty() {
-        columns = parse_heading(words).map(name => Column { layer: Layer { name } })
-        is_tabbed = tabbed_gaps(written) == words.size - 1
-      } else {
-        // In a spreadsheet's row, a name with a space could otherwise make up for an empty cell.
-        if is_tabbed and 0 < tabbed_gaps(written) < words.size - 1 { fail Problem.mixed_gaps }
-        frames.push(parse_row(words, line_number, edit columns, frames))
-
-        // A sung C#4 would otherwise be the sound C, with a note.
-        speech = words[words.size - 1]
-        if not note.is_empty() and written.ends_with(speech) and speech is not "." | "|" {
-          fail Problem.note_touches_sound(speech)
-        }
-      }
-    } catch problem {
-      fail Mistake { line_number, problem }
-    }
+    draft.add(parse_line(text, line_number)) catch problem { fail Mistake { line_number, problem } }
   }
 
+  Draft { columns, frames, notes, .. } = take draft
   if frames.is_empty() {
     fail Mistake { line_number: max(lines.size, 1), problem: :no_frames }
   }
 
   Sheet { layers: columns.map(column => column.finished()), frames, notes }
+}
+
+fn parse_line(text: Str, number: Int) -> Line {
+  refuse_control_characters(text)
+  written = text.cut('#').0
+  Line { number, written, words: unicode.words(written), note: text[written.size..].trim_end() }
+}
+
+fn Draft.add(edit self, line: Line) {
+  if line.words.is_empty() or not line.note.is_empty() {
+    row = if @columns.is_empty() { 0 } else { @frames.size + 1 }
+    @notes.push(Note { row, is_beside: not line.words.is_empty(), text: line.note })
+  }
+
+  if line.words.is_empty() { return }
+  if @columns.is_empty() {
+    @columns = parse_heading(line.words).map(name => Column { layer: Layer { name } })
+    @is_tabbed = line.tabbed_gaps() == line.gaps()
+  } else {
+    @add_row(line)
+  }
+}
+
+// Only a row's first mistake is reported, so the order here decides which one the user sees.
+fn Draft.add_row(edit self, line: Line) {
+  // This is first, since mixed gaps often make the number or the count of cells look wrong too.
+  if @is_tabbed { refuse_mixed_gaps(line) }
+  frame = parse_row(line.words, line.number, edit @columns, @frames)
+
+  // This is last, since only in a row that's otherwise right is the last word known to be a sound.
+  refuse_a_touching_note(line)
+  @frames.push(frame)
+}
+
+// In a spreadsheet's row, a name with a space could otherwise make up for an empty cell.
+fn refuse_mixed_gaps(line: Line) {
+  if 0 < line.tabbed_gaps() < line.gaps() { fail Problem.mixed_gaps }
+}
+
+// A sung C#4 would otherwise be the sound C, with a note.
+fn refuse_a_touching_note(line: Line) {
+  speech = line.words[line.words.size - 1]
+  if not line.note.is_empty() and line.written.ends_with(speech) and speech is not "." | "|" {
+    fail Problem.note_touches_sound(speech)
+  }
 }
 
 fn Column.finished(self) -> Layer {
@@ -122,10 +151,13 @@ fn refuse_control_characters(line: Str) {
   }
 }
 
-// How many of the gaps between its words have a tab, given that it has a word.
-fn tabbed_gaps(text: Str) -> Int {
+// How many gaps there are between its words, given that it has a word.
+fn Line.gaps(self) -> Int { @words.size - 1 }
+
+// How many of those have a tab.
+fn Line.tabbed_gaps(self) -> Int {
   var fields = 0
-  for field in text.split('\t') {
+  for field in @written.split('\t') {
     if not unicode.trim(field).is_empty() { fields += 1 }
   }
 
@@ -161,6 +193,7 @@ fn parse_row(words: [Str], line_number: Int, edit columns: [Column], above: [Fra
   for cell in cells { refuse_false_strokes(cell) }
 
   var stack = List<Drawing>()
+  stack.reserve(columns.size)
   for index in 0..columns.size {
     stack.push(columns[index].parse_cell(cells[index], line_number, above, index))
   }

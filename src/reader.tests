@@ -63,6 +63,19 @@ test "a mistake in a row is reported with its line" {
   expect mistake_in(concat([heading, "1 a b ", [0xff], "\n2 a b ."])) == (2, :not_utf8)
 }
 
+test "of several mistakes in a row, the same one is always reported" {
+  heading = "frame\tA\tB\tspeech\n"
+  expect mistake_in(heading + "2\t|\t│\tx C#4\u{1b}") == (2, :control_character)
+  expect mistake_in(heading + "2\t|\t│\tx C#4") == (2, :mixed_gaps)
+  expect mistake_in(heading + "2\t|\t│\tx\tC#4") == (2, :wrong_number(1))
+  expect mistake_in(heading + "1\t|\t│\tx\tC#4") == (2, :wrong_cell_count(3, 4))
+  expect mistake_in(heading + "1\t|\t│\t[C#4") == (2, :false_stroke('│'))
+  expect mistake_in(heading + "1\t|\t|\t[C#4") == (2, :no_drawing_to_hold("A"))
+  expect mistake_in(heading + "1\ta\t|\t[C#4") == (2, :no_drawing_to_hold("B"))
+  expect mistake_in(heading + "1\ta\tb\t[C#4") == (2, :bad_name("[C"))
+  expect mistake_in(heading + "1\ta\tb\tC#4") == (2, :note_touches_sound("C"))
+}
+
 test "an invisible character can't turn a mark or a missing cell into a name" {
   sheet = "frame A B speech\n1 [a] b .\n"
   row = each("2 :\u{200b} b .", "2 a b \u{feff}.", "2 a ba \u{200b}")
