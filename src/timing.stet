@@ -147,17 +147,22 @@ fn plan_evenly(frames: [Frame], layer_count: Size, request: Request) -> List<Int
 fn plan_holds_first(frames: [Frame], layer_count: Size, request: Request) -> List<Int> {
   proved require has_layers(frames, layer_count), request.end <= frames.size
 
-  long_holds = LongHolds(frames, request.start, request.end, edge: request.end)
-  if long_holds.all.is_empty() { return plan_evenly(frames, layer_count, request) }
-  if request.change() >= -long_holds.can_give {
-    return resized(frames, long_holds, request.change())
+  // This is decided before anything is cut, so that a refusal is the same as without the option.
+  if request.change() < 0 {
+    spare = spare_count(frames, speech_column(layer_count), request.start, request.end)
+    shortest = request.end - request.start - spare
+    if request.length < shortest { fail Refusal.too_short(shortest) }
   }
 
-  // They can't give it all. A refusal is decided before they're cut, as it is without the option.
-  spare = spare_count(frames, speech_column(layer_count), request.start, request.end)
-  shortest = request.end - request.start - spare
-  if request.length < shortest { fail Refusal.too_short(shortest) }
-  shorten_after(resized(frames, long_holds, -long_holds.can_give), frames, layer_count, request)
+  long_holds = LongHolds(frames, request.start, request.end, edge: request.end)
+  if long_holds.all.is_empty() { return plan_evenly(frames, layer_count, request) }
+  share = max(request.change(), -long_holds.can_give)
+  copies = resized(frames, long_holds, share)
+  if share == request.change() {
+    copies
+  } else {
+    shorten_after(copies, frames, layer_count, request)
+  }
 }
 
 // The plan in which only the long holds change.
