@@ -1,15 +1,18 @@
 import ./retime { retime, retime_in_sync, revise }
-import ./samples { Ends, Sample, sheet_of }
+import ./samples { Ends, Sample, sheet_of, silence }
 import ./sync
 import ./timing { Request }
 import ./turns_model
 import ./writer
 
+// Returns the cells that are written for the first layer, as in "a | b".
+fn written_cells(sheet: Sheet) -> Text {
+  writer.shorthand(sheet).lines()[1..].map(line => Text(line.words().list()[1])).join(" ")
+}
+
 // Retimes frames `from` to `to` of a silent layer, counted from 1, and returns its written cells.
 fn revised_cells(cells: Str, from: Size, to: Size, length: Size) -> Text {
-  sheet = sheet_of([cells, ". ".repeat(cells.words().count())])
-  text = writer.shorthand(retime(sheet, Request { start: from - 1, end: to, length }))
-  text.lines()[1..].map(line => Text(line.words().list()[1])).join(" ")
+  written_cells(retime(sheet_of([cells, silence]), Request { start: from - 1, end: to, length }))
 }
 
 test "a cycle outside the passage keeps its bracket" {
@@ -103,7 +106,7 @@ test "brackets and colons go where README.md says, with each mix of options" (
 test "so do those of a short cycle, whichever of its frames are dropped or doubled" {
   cells = each("[a] : : : : :", "[a b] : : : : :", "[a |] : : : : :", "[a b a] : : : :")
   size = cells.words().count()
-  sheet = sheet_of([cells + " x", ". ".repeat(size + 1)])
+  sheet = sheet_of([cells + " x", silence])
   for choice in 0..Int(3).pow(size) {
     copies = List.filled_by(size, at => choice / Int(3).pow(at) % 3) + [1]
     check_marks(sheet, copies, revise(sheet, copies))
@@ -111,9 +114,7 @@ test "so do those of a short cycle, whichever of its frames are dropped or doubl
 }
 
 test "a rest inside a cycle can give frames, and what still repeats keeps a bracket" {
-  cells = "x [a | | b] : : : : : : : :"
-  sheet = sheet_of([cells, ". ".repeat(13)])
-  text = writer.shorthand(retime_in_sync(sheet, Request { start: 0, end: 1, length: 2 }).sheet)
-  expect text.lines()[1..].map(line => Text(line.words().list()[1])).join(" ")
+  sheet = sheet_of(["x [a | | b] : : : : : : : :", silence])
+  expect written_cells(retime_in_sync(sheet, Request { start: 0, end: 1, length: 2 }).sheet)
     == "x | a | b [a | | b] : : : :"
 }

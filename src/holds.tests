@@ -1,7 +1,7 @@
 import random
 import ./holds_model { run_around }
-import ./model
-import ./samples { Beat, Shot, sheet_of }
+import ./model { picture_count }
+import ./samples { Beat, ShortShot, Shot, sheet_of, silence }
 import ./timing { Refusal, Request }
 
 // Retimes frames `from` to `to`, counted from 1, with --holds-first. Returns the number of copies
@@ -13,18 +13,18 @@ fn planned(columns: [Str], from: Size, to: Size, length: Size) -> Text {
 }
 
 test "all extra frames repeat the last of the longest long hold, or on a tie of the later" {
-  expect planned(["a | | | b | c | |", ". ".repeat(9)], 1, 9, 14) == "1 1 1 6 1 1 1 1 1"
-  expect planned(["a | | b | | c |", ". ".repeat(8)], 1, 8, 10) == "1 1 1 1 1 3 1 1"
+  expect planned(["a | | | b | c | |", silence], 1, 9, 14) == "1 1 1 6 1 1 1 1 1"
+  expect planned(["a | | b | | c |", silence], 1, 8, 10) == "1 1 1 1 1 3 1 1"
 }
 
 test "only a hold's frames in the passage count, and only while no layer changes" {
-  expect planned(["a | | | | b | | |", ". ".repeat(9)], 3, 9, 8) == "1 1 1 1 1 1 1 1 2"
-  expect planned(["a | | b | | | | |", ". ".repeat(9)], 1, 5, 6) == "1 1 2 1 1 1 1 1 1"
-  expect planned(["a | | b | | |", "p | | | | q |", ". ".repeat(7)], 1, 7, 8) == "1 1 2 1 1 1 1"
+  expect planned(["a | | | | b | | |", silence], 3, 9, 8) == "1 1 1 1 1 1 1 1 2"
+  expect planned(["a | | b | | | | |", silence], 1, 5, 6) == "1 1 2 1 1 1 1 1 1"
+  expect planned(["a | | b | | |", "p | | | | q |", silence], 1, 7, 8) == "1 1 2 1 1 1 1"
 }
 
 test "with no long hold, extra frames are spread as they are without the option" {
-  expect planned(["a | b |", ". . . ."], 1, 4, 8) == "2 2 2 2"
+  expect planned(["a | b |", silence], 1, 4, 8) == "2 2 2 2"
 }
 
 test "a spoken frame ends a long hold, and doesn't count toward its length" {
@@ -50,7 +50,7 @@ fn after_cut(columns: [Str], surplus: Size) -> Text {
 }
 
 test "each frame comes from the end of the hold that's then longest, or on a tie later" {
-  columns: List<Str> = ["a | | b | | | | c | | d |", ". ".repeat(13)]
+  columns: List<Str> = ["a | | b | | | | c | | d |", silence]
   expect after_cut(columns, 2) == "1 1 1 1 1 1 0 0 1 1 1 1 1"
   expect after_cut(columns, 3) == "1 1 1 1 1 1 0 0 1 1 0 1 1"
   expect after_cut(columns, 4) == "1 1 1 1 1 0 0 0 1 1 0 1 1"
@@ -72,12 +72,12 @@ test "a pause gives frames only if it has a long hold" {
 }
 
 test "action keeps its timing if the long holds can make the whole cut" {
-  expect planned(["a | b | c | | | |", ". ".repeat(9)], 1, 9, 6) == "1 1 1 1 1 1 0 0 0"
-  expect planned(["a | b | | | | |", ". ".repeat(8)], 1, 6, 4) == "1 1 1 1 0 0 1 1"
+  expect planned(["a | b | c | | | |", silence], 1, 9, 6) == "1 1 1 1 1 1 0 0 0"
+  expect planned(["a | b | | | | |", silence], 1, 6, 4) == "1 1 1 1 0 0 1 1"
 }
 
 test "what the long holds can't give is taken as usual, from the passage as they leave it" {
-  columns: List<Str> = ["a | b | c | | | |", ". ".repeat(9)]
+  columns: List<Str> = ["a | b | c | | | |", silence]
   expect planned(columns, 1, 9, 5) == "1 1 0 1 1 1 0 0 0"
   expect planned(columns, 1, 9, 3) == "0 1 0 1 0 1 0 0 0"
   expect planned(columns, 1, 9, 2) fails Refusal.too_short(3)
@@ -111,12 +111,6 @@ fn outcome(frames: [Frame], request: Request) -> (List<Int>?, Refusal?) {
   (copies, none)
 }
 
-fn picture_count(frames: [Frame]) -> Int {
-  var pictures = frames.map(frame => frame.stack)
-  pictures.dedup()
-  pictures.size
-}
-
 fn check_every_request(frames: [Frame]) {
   for start in 0..frames.size {
     for end in start + 1..=frames.size {
@@ -135,8 +129,6 @@ fn check_every_request(frames: [Frame]) {
     }
   }
 }
-
-type ShortShot = Shot where it.beats.size <= 10
 
 test "every request gets the model's answer, or the refusal that it gets without the option" (
   shot: ShortShot,

@@ -3,7 +3,7 @@ import server/scenarios {
   CommandResult, check_all_or_nothing, check_concurrent, read_file, run_command, start_command,
 }
 import ./model
-import ./samples { Ends, Sample, text_of }
+import ./samples { Ends, Sample, silence, text_of }
 import ./sync_model
 
 const greeting = """
@@ -606,11 +606,8 @@ fn check_holds_first(options: Str, old_columns: [Str], new_columns: [Str]) {
 test "--holds-first takes a whole cut from the hold" with scenarios {
   check_holds_first(
     "--length 30",
-    [
-      "R1 | R2 | R3 | R4 | R5 | R6 | stand | | | | | | | | | | | | | | | | | | | | | | |",
-      ". ".repeat(36),
-    ],
-    ["R1 | R2 | R3 | R4 | R5 | R6 | stand | | | | | | | | | | | | | | | | |", ". ".repeat(30)],
+    ["R1 | R2 | R3 | R4 | R5 | R6 | stand | | | | | | | | | | | | | | | | | | | | | | |", silence],
+    ["R1 | R2 | R3 | R4 | R5 | R6 | stand | | | | | | | | | | | | | | | | |", silence],
   )
 }
 
@@ -710,10 +707,10 @@ test "the later of two longest holds grows, counting only frames in the passage"
 test "extra frames go in the silence before a word, and not inside it" with scenarios {
   check_holds_first(
     "--length 23",
-    ["walk1 | walk2 | stand | | | | | | | | | | turn |", ". ".repeat(10) + "ba | . wo | . ."],
+    ["walk1 | walk2 | stand | | | | | | | | | | turn |", ". . . . . . . . . . ba | . wo | . ."],
     [
       "walk1 | walk2 | stand | | | | | | | | | | | | | | | | turn |",
-      ". ".repeat(16) + "ba | . wo | . .",
+      ". . . . . . . . . . . . . . . . ba | . wo | . .",
     ],
   )
 }
@@ -729,24 +726,24 @@ test "a cut comes from the long silences, and not from a pause inside a word" wi
 test "the action gives what the hold can't" with scenarios {
   check_holds_first(
     "--length 7",
-    ["R1 | R2 | R3 | stand | | | |", ". ".repeat(11)],
-    ["R1 | R2 R3 | stand |", ". ".repeat(7)],
+    ["R1 | R2 | R3 | stand | | | |", silence],
+    ["R1 | R2 R3 | stand |", silence],
   )
 }
 
 test "a background that's held behind action isn't a long hold" with scenarios {
   check_holds_first(
     "--length 6",
-    ["market | | |", "R1 | R2 |", ". ".repeat(4)],
-    ["market | | | | |", "R1 | | R2 | |", ". ".repeat(6)],
+    ["market | | |", "R1 | R2 |", silence],
+    ["market | | | | |", "R1 | | R2 | |", silence],
   )
 }
 
 test "a cycle keeps its bracket while the hold after it grows" with scenarios {
   check_holds_first(
     "--length 19",
-    ["[W1 | W2 |] : : : : : : : : stand | |", ". ".repeat(15)],
-    ["[W1 | W2 |] : : : : : : : : stand | | | | | |", ". ".repeat(19)],
+    ["[W1 | W2 |] : : : : : : : : stand | |", silence],
+    ["[W1 | W2 |] : : : : : : : : stand | | | | | |", silence],
   )
 }
 
@@ -762,7 +759,7 @@ test "with both options, the lead-in's hold takes the frames that the rest gives
 test "--holds-first is refused in the same words, and writes nothing" with scenarios {
   option = each("", " --holds-first")
   with_tool(() => {
-    scenarios.write_file("drawn", text_of(["R1 | R2 | stand | | | |", ". ".repeat(9)]))
+    scenarios.write_file("drawn", text_of(["R1 | R2 | stand | | | |", silence]))
     expect run_command("retime drawn --length 2 -o new{option}") == failure(
       1,
       "can't shorten frames 1 to 9 to 2: their drawings and speech need at least 3 frames",

@@ -112,6 +112,13 @@ fn orders(frames: [Frame]) -> List<List<Text?>> {
   columns
 }
 
+// How many pictures are shown in turn. A picture is what all the layers show together.
+pub fn picture_count(frames: [Frame]) -> Int {
+  var pictures = frames.map(frame => frame.stack)
+  pictures.dedup()
+  pictures.size
+}
+
 // Whether `after` could be `before` with the frames in `start..end` retimed, to any length.
 pub fn keeps_the_rules(before: [Frame], after: [Frame], start: Int, end: Int) -> Bool {
   after.size >= start + before.size - end

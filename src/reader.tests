@@ -1,6 +1,6 @@
 import unicode
 import ./model
-import ./samples { Sample }
+import ./samples { Sample, one_layer }
 
 // Returns what one layer shows on each frame, such as "A A . B".
 fn shown(text: Str, layer: Int = 0) -> Text {
@@ -86,13 +86,6 @@ test "a name keeps the invisible characters that it's spelled with" {
   expect shown(one_layer("a\u{200c}b \u{2764}\u{fe0f}")) == "a\u{200c}b \u{2764}\u{fe0f}"
 }
 
-// Returns a silent sheet with one layer, A, from its cells as in "a | b".
-fn one_layer(cells: Str) -> Text {
-  var text = "frame A speech\n"
-  for at, cell in cells.words().list() { text.add("{at + 1} {cell} .\n") }
-  text
-}
-
 test "colons repeat the bracket above them, and may stop partway through it" {
   expect shown(one_layer("[a | b] : : : : c")) == "a a b a a b a c"
   expect shown(one_layer("[a . |] : : | |")) == "a . . a . . ."
@@ -108,13 +101,13 @@ test "each layer has its own cycles" {
 }
 
 test "a mistake in a cycle is reported with its line" {
-  expect mistake_in(one_layer("a [b c")) == (3, :unclosed_bracket("A"))
-  expect mistake_in(one_layer("a b]")) == (3, :unopened_bracket("A"))
-  expect mistake_in(one_layer("[a [b c]")) == (3, :nested_bracket("A"))
-  expect mistake_in(one_layer("a :")) == (3, :no_cycle_to_repeat("A"))
-  expect mistake_in(one_layer("[a b] | :")) == (5, :no_cycle_to_repeat("A"))
-  expect mistake_in(one_layer("[a b] [c : d]")) == (5, :no_cycle_to_repeat("A"))
-  expect mistake_in(one_layer("[a b] :]")) == (4, :unopened_bracket("A"))
+  expect mistake_in(one_layer("a [b c")) == (3, :unclosed_bracket("L1"))
+  expect mistake_in(one_layer("a b]")) == (3, :unopened_bracket("L1"))
+  expect mistake_in(one_layer("[a [b c]")) == (3, :nested_bracket("L1"))
+  expect mistake_in(one_layer("a :")) == (3, :no_cycle_to_repeat("L1"))
+  expect mistake_in(one_layer("[a b] | :")) == (5, :no_cycle_to_repeat("L1"))
+  expect mistake_in(one_layer("[a b] [c : d]")) == (5, :no_cycle_to_repeat("L1"))
+  expect mistake_in(one_layer("[a b] :]")) == (4, :unopened_bracket("L1"))
   expect mistake_in(one_layer("[a ]")) == (3, :lone_bracket)
   expect mistake_in(one_layer("[[a b]]")) == (2, :bad_name("[a"))
   expect mistake_in("frame A speech\n1 a [ba") == (2, :bad_name("[ba"))

@@ -1,9 +1,5 @@
 import ./holds { LongHold }
-import ./samples { sheet_of }
-
-fn silent_frames(cells: Str) -> List<Frame> {
-  sheet_of([cells, ". ".repeat(cells.words().count())]).frames
-}
+import ./samples { sheet_of, silence }
 
 // Returns the number of copies of each frame, as in "1 1 0".
 fn resized(rests: LongHolds, frames: [Frame], change: Int) -> Text {
@@ -20,7 +16,7 @@ test "a side ends at a spoken frame, or with the sheet" {
 }
 
 test "a rest is three or more frames on which no layer changes" {
-  frames = sheet_of(["a b | c | | | | . . . .", "p | | | | | q | | | | |", ". ".repeat(12)]).frames
+  frames = sheet_of(["a b | c | | | | . . . .", "p | | | | | q | | | | |", silence]).frames
   expect after(frames, 0).all == [LongHold { start: 3, end: 6 }, LongHold { start: 8, end: 12 }]
   expect after(frames, 0).can_give == 3
 }
@@ -32,7 +28,7 @@ test "only a hold's frames in the side count toward a rest" {
 }
 
 test "each frame comes from the end of the rest that's then longest, or on a tie nearest" {
-  frames = silent_frames("a | | b | | | | c | |")
+  frames = sheet_of(["a | | b | | | | c | |", silence]).frames
   expect resized(after(frames, 0), frames, -2) == "1 1 1 1 1 1 0 0 1 1 1"
   expect resized(after(frames, 0), frames, -3) == "1 1 0 1 1 1 0 0 1 1 1"
   expect resized(after(frames, 0), frames, -4) == "1 1 0 1 1 0 0 0 1 1 1"
@@ -41,13 +37,13 @@ test "each frame comes from the end of the rest that's then longest, or on a tie
 }
 
 test "all new frames go at the end of the longest rest, or on a tie the nearest" {
-  frames = silent_frames("a | | b | | | c | | | d | |")
+  frames = sheet_of(["a | | b | | | c | | | d | |", silence]).frames
   expect resized(after(frames, 0), frames, 5) == "1 1 1 1 1 1 6 1 1 1 1 1 1 1"
   expect resized(before(frames, 14), frames, 5) == "1 1 1 1 1 1 1 1 1 1 6 1 1 1"
 }
 
 test "only the rests whose length changed are listed, in the sheet's order" {
-  rests = before(silent_frames("a | | b | | c | | |"), 10)
+  rests = before(sheet_of(["a | | b | | c | | |", silence]).frames, 10)
   expect changed(rests, [1, 1, 0, 1, 1, 1, 1, 1, 1, 3])
     == [Change { start: 0, end: 3, length: 2 }, Change { start: 6, end: 10, length: 6 }]
 }

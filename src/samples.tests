@@ -70,6 +70,9 @@ fn cells_of(passages: [Passage]) -> List<Text> {
 
 pub fn sheet_of(columns: [Str]) -> Sheet { reader.parse(text_of(columns)) }
 
+// Stands for a speech column that has a dot on every frame.
+pub const silence = ""
+
 // Writes a sheet from its columns, such as ["a | b", ". ba |"], where the last is the speech.
 pub fn text_of(columns: [Str]) -> Text {
   var text = "frame"
@@ -77,12 +80,18 @@ pub fn text_of(columns: [Str]) -> Text {
   text.add(" speech\n")
   for at in 0..columns[0].words().count() {
     text.add("{at + 1}")
-    for column in columns { text.add(" {column.words().list()[at]}") }
+    for column in columns {
+      text.add(if column == silence { " ." } else { " {column.words().list()[at]}" })
+    }
+
     text.add("\n")
   }
 
   text
 }
+
+// Writes a silent sheet from the cells of its only layer, L1.
+pub fn one_layer(cells: Str) -> Text { text_of([cells, silence]) }
 
 // What happens on a frame of a Shot. Holds and silence are common, since they can be retimed.
 pub type Beat =
@@ -99,6 +108,9 @@ pub type LayerCount = Int where 1 <= it <= 4
 
 // A sheet that's made as frames, without the reader.
 pub data Shot { layer_count: LayerCount, beats: List<Beat> } where beats.size >= 1
+
+// Short enough for a test to try every request on it.
+pub type ShortShot = Shot where it.beats.size <= 10
 
 pub fn Shot.sheet(self) -> Sheet {
   var frames = List<Frame>()

@@ -1,6 +1,6 @@
 import random
 import ./model
-import ./samples { Beat, Shot, sheet_of }
+import ./samples { Beat, ShortShot, Shot, sheet_of, silence }
 import ./sync_model
 
 // Retimes frames `from` to `to`, counted from 1, and returns the first layer, as in "a a b".
@@ -20,7 +20,7 @@ test "the side after a silent passage gives all that it can, and the side before
 }
 
 test "the side after a silent passage takes its frames, unless it has no rest" {
-  expect retimed(["a | | x | | b | |", ". . . . . . . . ."], 4, 6, 1) == "a a a x b b b b b"
+  expect retimed(["a | | x | | b | |", silence], 4, 6, 1) == "a a a x b b b b b"
   expect retimed(["a | | x | | b | |", ". . . . . . . . ba"], 4, 6, 1) == "a a a a a x b b b"
 }
 
@@ -31,7 +31,7 @@ test "with no rest on either side, a passage can only keep its length" {
 }
 
 test "a passage in the middle of a hold keeps a frame, and has a rest on each side" {
-  columns: List<Str> = ["a | | | | | | |", ". . . . . . . ."]
+  columns: List<Str> = ["a | | | | | | |", silence]
   expect retimed(columns, 4, 5, 1) == "a a a a a a a a"
   expect retimed(columns, 4, 5, 5) fails Refusal.out_of_range(1, 4)
 }
@@ -67,7 +67,7 @@ test "pictures come before proportion" {
 }
 
 test "with --holds-first, a silent passage changes its own long hold" {
-  columns: List<Str> = ["x | y | | | b | | |", ". . . . . . . . . ."]
+  columns: List<Str> = ["x | y | | | b | | |", silence]
   expect retimed(columns, 1, 6, 8, holds_first: true) == "x x y y y y y y b b"
   expect retimed(columns, 1, 6, 4, holds_first: true) == "x x y y b b b b b b"
 }
@@ -82,7 +82,7 @@ test "with --holds-first, a lead-in and a tail keep their shares, and each uses 
 }
 
 test "a passage has to be on the sheet" {
-  expect retimed(["a b", ". ."], 2, 3, 2) fails Refusal.past_the_end
+  expect retimed(["a b", silence], 2, 3, 2) fails Refusal.past_the_end
 }
 
 // Tries every length on a passage, up to one that's longer than the sheet.
@@ -118,8 +118,6 @@ fn check_every_length(frames: [Frame], start: Size, end: Size, holds_first: Bool
     }
   }
 }
-
-type ShortShot = Shot where it.beats.size <= 10
 
 test "every request on a short shot gets the model's answer" (shot: ShortShot) {
   frames = shot.sheet().frames

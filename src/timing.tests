@@ -1,6 +1,6 @@
 import random
-import ./model { keeps_the_rules }
-import ./samples { Beat, Ends, Shot, Sound, sheet_of }
+import ./model { keeps_the_rules, picture_count }
+import ./samples { Beat, Ends, ShortShot, Shot, Sound, sheet_of, silence }
 
 // Retimes frames `from` to `to`, counted from 1, and returns the columns, as in "a a b / . ba .".
 fn retimed(columns: [Str], from: Size, to: Size, length: Size) -> Text {
@@ -20,13 +20,13 @@ fn retimed(columns: [Str], from: Size, to: Size, length: Size) -> Text {
 }
 
 test "lengthening keeps the holds in proportion" {
-  expect retimed(["a | b | c |", ". . . . . ."], 1, 6, 9) == "a a a b b b c c c / . . . . . . . . ."
-  expect retimed(["a | | b", ". . . ."], 1, 4, 8) == "a a a a a a b b / . . . . . . . ."
+  expect retimed(["a | b | c |", silence], 1, 6, 9) == "a a a b b b c c c / . . . . . . . . ."
+  expect retimed(["a | | b", silence], 1, 4, 8) == "a a a a a a b b / . . . . . . . ."
 }
 
 test "lengthening leaves alone the speech, and the frames outside the passage" {
   expect retimed(["a b | c", ". ba | ."], 1, 4, 6) == "a a b b c c / . . ba ba . ."
-  expect retimed(["a b c", ". . ."], 2, 2, 3) == "a b b b c / . . . . ."
+  expect retimed(["a b c", silence], 2, 2, 3) == "a b b b c / . . . . ."
 }
 
 test "a passage that's all speech can only keep its length" {
@@ -35,44 +35,43 @@ test "a passage that's all speech can only keep its length" {
 }
 
 test "a passage has to be on the sheet" {
-  expect retimed(["a b", ". ."], 2, 3, 5) fails Refusal.past_the_end
+  expect retimed(["a b", silence], 2, 3, 5) fails Refusal.past_the_end
 }
 
 test "shortening takes most from the longest holds" {
-  expect retimed(["a | b | c |", ". . . . . ."], 1, 6, 3) == "a b c / . . ."
-  expect retimed(["a | | | | b | | c", ". . . . . . . . ."], 1, 9, 6) == "a a a b b c / . . . . . ."
+  expect retimed(["a | b | c |", silence], 1, 6, 3) == "a b c / . . ."
+  expect retimed(["a | | | | b | | c", silence], 1, 9, 6) == "a a a b b c / . . . . . ."
 }
 
 test "an odd frame comes from the middle of the passage, though a longer hold is elsewhere" {
-  expect retimed(["a | b | | c | | |", ". . . . . . . . ."], 1, 9, 8)
-    == "a a b b c c c c / . . . . . . . ."
+  expect retimed(["a | b | | c | | |", silence], 1, 9, 8) == "a a b b c c c c / . . . . . . . ."
 }
 
 test "shortening is refused when a drawing would be lost, even one that comes back" {
-  expect retimed(["a | b a", ". . . ."], 1, 4, 2) fails Refusal.too_short(3)
-  expect retimed(["[a b] : :", ". . . ."], 1, 4, 2) fails Refusal.too_short(4)
+  expect retimed(["a | b a", silence], 1, 4, 2) fails Refusal.too_short(3)
+  expect retimed(["[a b] : :", silence], 1, 4, 2) fails Refusal.too_short(4)
 }
 
 test "shortening keeps the speech, and a frame of each pause and each gap" {
   expect retimed(["a | | | | |", "ba | . . . ba"], 1, 6, 4) == "a a a a / ba ba . ba"
   expect retimed(["a | | | | |", "ba | . . . ba"], 1, 6, 3) fails Refusal.too_short(4)
-  expect retimed(["a . . a", ". . . ."], 1, 4, 2) fails Refusal.too_short(3)
+  expect retimed(["a . . a", silence], 1, 4, 2) fails Refusal.too_short(3)
 }
 
 test "layers that change on alternate frames can be shortened, once the plain holds are gone" {
-  columns: List<Str> = ["a | b | c | |", "p q | r | s |", ". . . . . . ."]
+  columns: List<Str> = ["a | b | c | |", "p q | r | s |", silence]
   expect retimed(columns, 1, 7, 6) == "a a b b c c / p q q r r s / . . . . . ."
   expect retimed(columns, 1, 7, 4) == "a b c c / p q r s / . . . ."
   expect retimed(columns, 1, 7, 3) fails Refusal.too_short(4)
 }
 
 test "a drawing that's held across the passage's edge needs no frame inside it" {
-  expect retimed(["a | b c |", ". . . . ."], 2, 4, 1) == "a b c / . . ."
+  expect retimed(["a | b c |", silence], 2, 4, 1) == "a b c / . . ."
 }
 
 test "a hold across the passage's edge gives up its frame before a picture is lost" {
-  expect retimed(["a b | c |", "p | q r |", ". . . . ."], 1, 4, 3) == "a b b c / p p q r / . . . ."
-  expect retimed(["a | b c | d", "p | q | r s", ". . . . . ."], 2, 5, 3)
+  expect retimed(["a b | c |", "p | q r |", silence], 1, 4, 3) == "a b b c / p p q r / . . . ."
+  expect retimed(["a | b c | d", "p | q | r s", silence], 2, 5, 3)
     == "a b c c d / p q q r s / . . . . ."
 }
 
@@ -178,8 +177,6 @@ fn shortest_by_search(frames: [Frame], start: Int, end: Int) -> Int {
   fewest - start - (frames.size - end)
 }
 
-type ShortShot = Shot where it.beats.size <= 10
-
 test "a request is met within the rules, or refused because nothing could meet it" (
   shot: ShortShot,
 ) {
@@ -206,12 +203,6 @@ test "a request is met within the rules, or refused because nothing could meet i
       }
     }
   }
-}
-
-fn picture_count(frames: [Frame]) -> Int {
-  var pictures = frames.map(frame => frame.stack)
-  pictures.dedup()
-  pictures.size
 }
 
 // Pictures are only at risk where layers change on different frames, which a drawn Shot seldom has.
