@@ -120,6 +120,7 @@ pub fn retime(sheet: Sheet, request: Request) -> Sheet {
   prove every column in 0..=sheet.speech_column() {
     order_of(frames, column) == order_of(sheet.frames, column)
   } by {
+    // The plan leaves every exposure a frame, and that's what keeps the order.
     order_is_kept(sheet.frames, copies, column)
   }
 
@@ -132,7 +133,6 @@ pub fn retime(sheet: Sheet, request: Request) -> Sheet {
   } by {
     lemmas.no_frame_is_invented(sheet.frames, other, other.size)
     pictures_are_a_column(copied(sheet.frames, other, other.size), sheet.layers.size)
-    pictures_are_a_column(sheet.frames, sheet.layers.size)
     pictures_are_a_column(frames, sheet.layers.size)
     prove is_valid_plan(sheet.frames, sheet.picture_column(), request, other)
     order_is_kept(sheet.frames, copies, sheet.picture_column())

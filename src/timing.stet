@@ -206,7 +206,6 @@ fn shorten_after(cut: [Int], frames: [Frame], layer_count: Size, request: Reques
 
   left = apply(frames, cut)
   proof lemmas.size_is_the_sum(frames, cut, cut.size)
-  proof lemmas.no_frame_is_invented(frames, cut, cut.size)
   remainder = Request { ..request, end: request.end - (frames.size - left.size) }
   proof cutting_costs_nothing(frames, speech_column(layer_count), request, cut, remainder)
   proof cutting_costs_nothing(frames, picture_column(layer_count), request, cut, remainder)
